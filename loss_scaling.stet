@@ -2,6 +2,7 @@
 
 pub module
 
+import ./src/optimizer
 import ./src/scale
 import ./src/scaler
 
@@ -10,3 +11,7 @@ pub type Exponent = scale.Exponent
 pub type Scale = scale.Scale
 pub type Scaling = scaler.Scaling
 pub type BadScaling = scaler.BadScaling
+
+pub type Optimizer = optimizer.Optimizer
+pub type BadOptimizer = optimizer.BadOptimizer
+pub type Moments = optimizer.Moments

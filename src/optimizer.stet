@@ -1,0 +1,136 @@
+// Applies a step's gradients to the full-precision master weights. Each gradient is unscaled as
+// it's used, so there's never a full-precision copy of them all.
+import half { F16 }
+import ./gradients { unscale }
+import ./scale { Scale }
+
+// Stochastic gradient descent. Each step sets a weight's velocity to `momentum * velocity +
+// gradient`, and takes `learning_rate * velocity` from the weight.
+data Sgd { learning_rate: F32, momentum: F32 }
+
+// Adam, as Kingma and Ba give it, with its correction for bias.
+data Adam { learning_rate: F32, beta1: F32, beta2: F32, epsilon: F32 }
+
+type Method = sgd(Sgd) | adam(Adam)
+
+pub type Optimizer { method: Method }
+
+pub type BadOptimizer = bad_learning_rate | bad_momentum | bad_beta | bad_epsilon
+
+BadOptimizer is Shown {
+  fn text(self) -> Text {
+    match self {
+      :bad_learning_rate => "the learning rate has to be finite, and can't be negative"
+      :bad_momentum => "the momentum has to be at least 0 and less than 1"
+      :bad_beta => "each beta has to be at least 0 and less than 1"
+      :bad_epsilon => "epsilon has to be finite and more than 0"
+    }
+  }
+}
+
+pub fn Optimizer.sgd(learning_rate: F32, momentum: F32 = 0.0) -> Optimizer fails BadOptimizer {
+  if not is_learning_rate(learning_rate) { fail :bad_learning_rate }
+  if not is_decay(momentum) { fail :bad_momentum }
+  Optimizer { method: :sgd(Sgd { learning_rate, momentum }) }
+}
+
+pub fn Optimizer.adam(
+  learning_rate: F32 = 0.001,
+  beta1: F32 = 0.9,
+  beta2: F32 = 0.999,
+  epsilon: F32 = 1e-8,
+) -> Optimizer fails BadOptimizer {
+  if not is_learning_rate(learning_rate) { fail :bad_learning_rate }
+  if not (is_decay(beta1) and is_decay(beta2)) { fail :bad_beta }
+  if not (epsilon.is_finite() and epsilon > 0.0) { fail :bad_epsilon }
+  Optimizer { method: :adam(Adam { learning_rate, beta1, beta2, epsilon }) }
+}
+
+fn is_learning_rate(rate: F32) -> Bool { rate.is_finite() and rate >= 0.0 }
+
+fn is_decay(rate: F32) -> Bool { 0.0 <= rate < 1.0 }
+
+// What an optimizer remembers of each weight. `first` is SGD's velocity or Adam's mean gradient,
+// and `second` is Adam's mean squared gradient. A list that the optimizer doesn't use is empty.
+pub data Moments { first: List<F32>, second: List<F32> }
+
+pub fn Optimizer.starting_moments(self, weight_count: Size) -> Moments {
+  (first_count, second_count) = match @method {
+    :sgd(sgd) => (if sgd.momentum == 0.0 { 0 } else { weight_count }, 0)
+    :adam(_) => (weight_count, weight_count)
+  }
+
+  Moments { first: List.filled(first_count, F32(0)), second: List.filled(second_count, F32(0)) }
+}
+
+// `step` counts the updates from 1, including this one.
+pub fn Optimizer.update(
+  self,
+  edit weights: [F32],
+  edit moments: Moments,
+  stored: [F16],
+  scale: Scale,
+  step: Int,
+) {
+  // This is the only way to change the master weights, so no overflow can reach them.
+  proved require gradients.are_finite(stored)
+
+  match @method {
+    :sgd(sgd) if sgd.momentum == 0.0 => sgd.descend(edit weights, stored, scale)
+    :sgd(sgd) => sgd.descend_with_momentum(edit weights, edit moments.first, stored, scale)
+    :adam(adam) =>
+      adam.descend(edit weights, edit moments.first, edit moments.second, stored, scale, step)
+  }
+}
+
+simd fn Sgd.descend(self, edit weights: [F32], stored: [F16], scale: Scale) {
+  require stored.size == weights.size
+
+  for i in 0..weights.size { weights[i] -= @learning_rate * unscale(stored[i], scale) }
+}
+
+simd fn Sgd.descend_with_momentum(
+  self,
+  edit weights: [F32],
+  edit velocities: [F32],
+  stored: [F16],
+  scale: Scale,
+) {
+  require stored.size == weights.size, velocities.size == weights.size
+
+  for i in 0..weights.size {
+    velocity = @momentum * velocities[i] + unscale(stored[i], scale)
+    weights[i] -= @learning_rate * velocity
+    velocities[i] = normal_or_zero(velocity)
+  }
+}
+
+simd fn Adam.descend(
+  self,
+  edit weights: [F32],
+  edit means: [F32],
+  edit mean_squares: [F32],
+  stored: [F16],
+  scale: Scale,
+  step: Int,
+) {
+  require stored.size == weights.size, means.size == weights.size, mean_squares.size == weights.size
+
+  mean_correction = F32(1.0 / (1.0 - F64(@beta1).powi(step)))
+  spread_correction = F32(1.0 / (1.0 - F64(@beta2).powi(step)).sqrt())
+  for i in 0..weights.size {
+    gradient = unscale(stored[i], scale)
+    mean = means[i] + (1.0 - @beta1) * (gradient - means[i])
+    mean_square = mean_squares[i] + (1.0 - @beta2) * (gradient * gradient - mean_squares[i])
+    spread = mean_square.sqrt() * spread_correction + @epsilon
+    weights[i] -= @learning_rate * (mean * mean_correction / spread)
+    means[i] = normal_or_zero(mean)
+    mean_squares[i] = normal_or_zero(mean_square)
+  }
+}
+
+// The moments of a weight that gets no gradient decay into subnormal numbers and stay there, and
+// many processors are dozens of times slower on those.
+inline fn normal_or_zero(moment: F32) -> F32 {
+  if moment.abs() < F32.smallest_normal() { 0.0 } else { moment }
+}

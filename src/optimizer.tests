@@ -1,0 +1,63 @@
+// Returns a weight that started at 1, and its moments, after a step for each of the gradients.
+fn after_steps(optimizer: Optimizer, steps: [F32], exponent: scale.Exponent) -> (F32, Moments) {
+  scale = Scale { exponent }
+  var weights: List<F32> = [1.0], moments = optimizer.starting_moments(1)
+  for index, gradient in steps {
+    stored = [F16.from_f32(gradient * scale.value())]
+    optimizer.update(edit weights, edit moments, stored, scale, index + 1)
+  }
+
+  (weights[0], moments)
+}
+
+test "plain SGD follows the unscaled gradient, and keeps no moments" {
+  (weight, moments) = after_steps(Optimizer.sgd(0.5), [0.25, -1.0], each(-3, 0, 15))
+  expect weight == 1.375 and moments == Moments { first: [], second: [] }
+}
+
+test "momentum carries earlier gradients along" {
+  (weight, moments) = after_steps(Optimizer.sgd(0.5, momentum: 0.5), [1.0, 0.0, 0.25], 8)
+  expect weight == 0.0 and moments == Moments { first: [0.5], second: [] }
+}
+
+test "each of Adam's moves agrees with the paper's algorithm" (eighths: List<i8>) {
+  adam = Optimizer.adam(0.125, beta1: 0.75, beta2: 0.875, epsilon: 0.5)
+  var moments = adam.starting_moments(1), m = 0.0, v = 0.0
+  for index, eighth in eighths {
+    g = F64(eighth) / 8.0
+    m = 0.75 * m + 0.25 * g
+    v = 0.875 * v + 0.125 * g * g
+    (m_hat, v_hat) = (m / (1.0 - 0.75.powi(index + 1)), v / (1.0 - 0.875.powi(index + 1)))
+
+    // The weight starts again at 0, so that the rounding of a long sum isn't counted.
+    var weights = [F32(0)]
+    stored = [F16.from_f64(g * 1024.0)]
+    adam.update(edit weights, edit moments, stored, Scale { exponent: 10 }, index + 1)
+    expect F64(weights[0]).is_near(-0.125 * m_hat / (v_hat.sqrt() + 0.5), 1e-7)
+  }
+}
+
+test "Adam stays finite on the largest gradients that can survive" {
+  largest = 65504.0 * Scale { exponent: scale.min_exponent }.reciprocal()
+  adam = Optimizer.adam(beta1: each(0.0, 0.9), beta2: each(0.0, 0.999, 0.99999994))
+  steps = List.filled_by(500, i => if i % 7 == 0 { -largest } else { largest })
+  (weight, moments) = after_steps(adam, steps, scale.min_exponent)
+  expect weight.is_finite() and weight < 1.0 and moments.second[0].is_finite()
+}
+
+test "the moments of an idle weight decay all the way to zero" {
+  optimizer = each(Optimizer.sgd(0.1, momentum: 0.9), Optimizer.adam(beta2: 0.9))
+  (_, moments) = after_steps(optimizer, List.filled_by(1000, i => F32(Int(i == 0))), 0)
+  expect (moments.first + moments.second).all(moment => moment == 0.0)
+}
+
+test "bad settings are refused" {
+  expect Optimizer.sgd(each(-0.1, F32.nan(), F32.infinity())) fails :bad_learning_rate
+  expect Optimizer.adam(-0.1) fails :bad_learning_rate
+
+  decay: F32 = each(-0.1, 1.0, F32.nan())
+  expect Optimizer.sgd(0.1, momentum: decay) fails :bad_momentum
+  expect Optimizer.adam(beta1: decay) fails :bad_beta
+  expect Optimizer.adam(beta2: decay) fails :bad_beta
+  expect Optimizer.adam(epsilon: each(0.0, F32.nan(), F32.infinity())) fails :bad_epsilon
+}
