@@ -1,0 +1,63 @@
+import random
+
+type Matrix = List<List<F32>>
+
+fn random_matrix(edit rng: random.Rng, rows: Size, columns: Size) -> Matrix {
+  List.filled_by(rows, _ => List.filled_by(columns, _ => F32(rng.float() - 0.5)))
+}
+
+fn read_from(matrix: Matrix, layout: Layout, line: Int, from: Int, edit piece: [F32]) {
+  for i, edit item in piece {
+    item = if layout is :by_rows { matrix[line][from + i] } else { matrix[from + i][line] }
+  }
+}
+
+// Returns every value that was written for each item of the product.
+fn written(sizes: Sizes, left: Matrix, right: Matrix, layouts: [Layout]) -> List<List<F32>> {
+  var items = List.filled(sizes.rows * sizes.columns, List<F32>())
+  multiply(
+    sizes,
+    layouts[0],
+    (line, from, edit piece) => read_from(left, layouts[0], line, from, edit piece),
+    layouts[1],
+    (line, from, edit piece) => read_from(right, layouts[1], line, from, edit piece),
+    (row, from, piece) => {
+      for i, item in piece { items[row * sizes.columns + from + i].push(item) }
+    },
+  )
+
+  items
+}
+
+test "each item is written once, and is exactly the plain sum, at the edges of tiles and blocks" {
+  sizes = Sizes {
+    rows: each(0, 1, 7, 96, 97),
+    depth: each(0, 1, 96, 193),
+    columns: each(1, 17, 97),
+  }
+
+  var rng = random.new(1)
+  left = random_matrix(edit rng, sizes.rows, sizes.depth)
+  right = random_matrix(edit rng, sizes.depth, sizes.columns)
+
+  var expected = List<List<F32>>()
+  for row in left {
+    for column in 0..sizes.columns {
+      var sum = F32(0)
+      for k, item in row { sum = item.mul_add(right[k][column], sum) }
+      expected.push([sum])
+    }
+  }
+
+  expect written(sizes, left, right, [each(Layout.all), each(Layout.all)]) == expected
+}
+
+test "an infinity in one block doesn't leak into the next" {
+  var left = List.filled(97, List.filled(97, F32(1))), right = copy left
+  left[1][1] = F32.infinity()
+  right[1][1] = F32.infinity()
+  items = written(Sizes { rows: 97, depth: 97, columns: 97 }, left, right, [:by_rows, :by_rows])
+  for at, item in items {
+    expect item == [if at / 97 == 1 or at % 97 == 1 { F32.infinity() } else { 97.0 }]
+  }
+}
