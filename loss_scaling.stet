@@ -2,12 +2,23 @@
 
 pub module
 
+import ./src/layer
+import ./src/network
 import ./src/optimizer
 import ./src/scale
 import ./src/scaler
+import ./src/stage
+
+pub type Network = network.Network
+pub type Shape = layer.Shape
+pub type Layer = layer.Layer
+pub type Window = layer.Window
+pub type Activation = layer.Activation
+pub type BadNetwork = network.BadNetwork
+pub type BadLayer = stage.BadLayer
+pub type BadWeights = network.BadWeights
 
 pub type Exponent = scale.Exponent
-
 pub type Scale = scale.Scale
 pub type Scaling = scaler.Scaling
 pub type BadScaling = scaler.BadScaling

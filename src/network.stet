@@ -1,0 +1,80 @@
+// A stack of layers, with their weights in full precision.
+import random
+import ./layer { Layer, Shape }
+import ./stage { BadLayer, Stage, count_of }
+
+pub type Network {
+  internal stages: List<Stage>,
+  // Each layer's weights in turn, ordered by kernel row, kernel column, input channel and then
+  // output channel, and followed by that layer's biases.
+  pub readonly weights: List<F32>,
+}
+
+// A layer's position counts from 0.
+pub type BadNetwork = bad_input_shape | no_layers | bad_layer(position: Int, reason: BadLayer)
+
+BadNetwork is Shown {
+  fn text(self) -> Text {
+    match self {
+      :bad_input_shape => "the input needs at least one number, and no more than a list can hold"
+      :no_layers => "a network needs at least one layer"
+      :bad_layer(position, reason) => "layer {position} can't be built: {reason}"
+    }
+  }
+}
+
+pub type BadWeights = wrong_count(expected: Int, given: Int) | not_finite(at: Int)
+
+BadWeights is Shown {
+  fn text(self) -> Text {
+    match self {
+      :wrong_count(expected, given) => "the network has {expected} weights, and not {given}"
+      :not_finite(at) => "weight {at} isn't finite"
+    }
+  }
+}
+
+// The same seed always gives the same starting weights.
+pub fn Network.new(input: Shape, layers: [Layer], seed: Int = 0) -> Network fails BadNetwork {
+  sides = [input.height, input.width, input.channels]
+  if sides.any(side => side < 1) or count_of(sides) is none { fail :bad_input_shape }
+  if layers.is_empty() { fail :no_layers }
+
+  var stages = List<Stage>(), shape = input, weight_count: Size = 0
+  for position, layer in layers {
+    stage = Stage(layer, shape, weight_count) catch reason { fail :bad_layer(position, reason) }
+    shape = stage.output_shape()
+    weight_count = stage.end_weight()
+    stages.push(stage)
+  }
+
+  var weights = List.filled(weight_count, F32(0)), rng = random.new(seed)
+  for stage in stages {
+    randomize(stage, edit weights[stage.first_weight..], edit rng)
+  }
+
+  Network { stages, weights }
+}
+
+// Draws uniform weights that keep a signal's variance steady from layer to layer (He's rule for a
+// ReLU, and otherwise LeCun's). The biases are left at zero.
+fn randomize(stage: Stage, edit weights: [F32], edit rng: random.Rng) {
+  fan_in = stage.patches.patch_size()
+  limit = ((if stage.activation is :relu { 6.0 } else { 3.0 }) / F64(fan_in)).sqrt()
+  for edit weight in weights[..fan_in * stage.filters] {
+    weight = F32((2.0 * rng.float() - 1.0) * limit)
+  }
+}
+
+// How many numbers it takes for one example.
+pub fn Network.input_size(self) -> Size { @stages[0].patches.input_size() }
+
+// How many numbers it puts out for one example.
+pub fn Network.output_size(self) -> Size { @stages[@stages.size - 1].output_size() }
+
+// Replaces all the weights, for example with those of an earlier run.
+pub fn Network.set_weights(edit self, weights: [F32]) fails BadWeights {
+  if weights.size != @weights.size { fail :wrong_count(@weights.size, weights.size) }
+  if weights.find_where(weight => not weight.is_finite()) is some(at) { fail :not_finite(at) }
+  @weights.copy_from(weights)
+}
