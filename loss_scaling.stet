@@ -2,6 +2,7 @@
 
 pub module
 
+import ./src/batch
 import ./src/layer
 import ./src/network
 import ./src/optimizer
@@ -17,6 +18,7 @@ pub type Activation = layer.Activation
 pub type BadNetwork = network.BadNetwork
 pub type BadLayer = stage.BadLayer
 pub type BadWeights = network.BadWeights
+pub type BadInputs = batch.BadInputs
 
 pub type Exponent = scale.Exponent
 pub type Scale = scale.Scale

@@ -1,5 +1,7 @@
 // A stack of layers, with their weights in full precision.
 import random
+import ./batch { BadInputs }
+import ./forward
 import ./layer { Layer, Shape }
 import ./stage { BadLayer, Stage, count_of }
 
@@ -75,6 +77,14 @@ pub fn Network.output_size(self) -> Size { @stages[@stages.size - 1].output_size
 // Replaces all the weights, for example with those of an earlier run.
 pub fn Network.set_weights(edit self, weights: [F32]) fails BadWeights {
   if weights.size != @weights.size { fail :wrong_count(@weights.size, weights.size) }
-  if weights.find_where(weight => not weight.is_finite()) is some(at) { fail :not_finite(at) }
+  if batch.find_not_finite(weights) is some(at) { fail :not_finite(at) }
   @weights.copy_from(weights)
+}
+
+// Returns the last layer's outputs for each example in turn.
+pub fn Network.predict(self, inputs: [F32]) -> List<F32> fails BadInputs {
+  _ = batch.count_examples(inputs, @input_size())
+  var outputs = forward.outputs(@stages[0], @weights, inputs)
+  for stage in @stages[1..] { outputs = forward.outputs(stage, @weights, outputs) }
+  outputs
 }

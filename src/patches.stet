@@ -16,3 +16,47 @@ pub fn Patches.positions(self) -> Size { @vertical.outputs * @horizontal.outputs
 
 // How many numbers one patch has, without the 1.
 pub fn Patches.patch_size(self) -> Size { @vertical.taps * @horizontal.taps * @channels }
+
+// Fills `piece` with the numbers of a row that start at `from`. `examples` holds the inputs of one
+// example after another, and `convert` copies a run of them as F32s.
+pub fn Patches.read_piece<T>(
+  self,
+  examples: [T],
+  convert: fn([T], edit [F32]),
+  row: Int,
+  from: Int,
+  edit piece: [F32],
+) {
+  (down, across) = (@vertical, @horizontal)
+  (example, position) = (row / @positions(), row % @positions())
+  top = position / across.outputs * down.stride - down.padding
+  left = (position % across.outputs * across.stride - across.padding) * @channels
+
+  // Each row of the kernel covers one run of numbers, in one line of the input.
+  (run_size, line_size) = (across.taps * @channels, across.inputs * @channels)
+  var tap = from / run_size, skipped = from % run_size, done = 0
+  while done < piece.size and tap < down.taps {
+    count = min(run_size - skipped, piece.size - done)
+    if 0 <= top + tap < down.inputs {
+      line = examples.chunk(example * down.inputs + top + tap, line_size)
+      read_padded(line, convert, left + skipped, edit piece[done..done + count])
+    } else {
+      piece[done..done + count].fill(0.0)
+    }
+
+    done += count
+    tap += 1
+    skipped = 0
+  }
+
+  if done < piece.size { piece[done] = 1.0 }
+}
+
+// Fills `run` from `line[start..]`, with zeros wherever that's outside the line.
+fn read_padded<T>(line: [T], convert: fn([T], edit [F32]), start: Int, edit run: [F32]) {
+  (first, end) = (max(start, 0), min(start + run.size, line.size))
+  if end - first < run.size { run.fill(0.0) }
+  if first < end {
+    convert(line[first..end], edit run[first - start..end - start])
+  }
+}

@@ -1,0 +1,81 @@
+// Networks and numbers for tests to try.
+import random
+import ./layer { Activation, Layer, Shape, Window }
+import ./network { Network }
+
+pub data Design { input: Shape, layers: List<Layer> }
+
+pub type Few = Int where 1 <= it <= 4
+pub data SmallWindow { size: Few, stride: Few, padding: Few }
+pub data SmallLayer { filters: Few, windows: (SmallWindow, SmallWindow)?, activation: Activation }
+
+// Any small stack of layers, including those whose stride or padding is larger than their kernel.
+pub data SmallDesign {
+  height: Few,
+  width: Few,
+  channels: Few,
+  first: SmallLayer,
+  second: SmallLayer?,
+  third: SmallLayer?,
+}
+
+// Returns none if a kernel is larger than its input.
+pub fn SmallDesign.design(self) -> Design? {
+  design = Design {
+    input: Shape { height: @height + 1, width: @width + 2, channels: @channels },
+    layers: [some(@first), @second, @third].filter_map(small => (try small).layer()),
+  }
+
+  _ = Network(design.input, design.layers) catch :bad_layer(_, :kernel_exceeds_input) {
+    return none
+  }
+
+  design
+}
+
+fn SmallLayer.layer(self) -> Layer {
+  (down, across) = @windows else return Layer.dense(@filters, @activation)
+  Layer.conv(@filters, down.window(), across.window(), @activation)
+}
+
+fn SmallWindow.window(self) -> Window {
+  Window { size: @size, stride: @stride, padding: @padding - 1 }
+}
+
+// Designs whose products take several blocks in each direction.
+pub fn large_designs() -> List<Design> {
+  [
+    Design {
+      input: Shape { channels: 96 },
+      layers: [Layer.dense(101, :relu), Layer.dense(200, :tanh), Layer.dense(3)],
+    },
+    Design {
+      input: Shape { width: 41, channels: 13 },
+      layers: [
+        Layer.conv1d(98, 9, :relu, padding: 4),
+        Layer.conv1d(35, 5, :tanh, stride: 2, padding: 1),
+        Layer.dense(4),
+      ],
+    },
+    Design {
+      input: Shape { height: 11, width: 10, channels: 2 },
+      layers: [
+        Layer.conv2d(12, 3, :relu, padding: 1),
+        Layer.conv2d(26, 3, :relu, stride: 2, padding: 1),
+        Layer.conv2d(5, 2),
+      ],
+    },
+  ]
+}
+
+// Returns numbers from -1 to 1.
+pub fn noise(edit rng: random.Rng, count: Size) -> List<F32> {
+  List.filled_by(count, _ => F32(2.0 * rng.float() - 1.0))
+}
+
+// Disturbs the starting weights, so that the biases aren't zero.
+pub fn Design.network(self, edit rng: random.Rng) -> Network {
+  var network = Network(@input, @layers, seed: rng.below(1000))
+  network.set_weights(network.weights.map(weight => weight + F32(rng.float() - 0.5) / 16.0))
+  network
+}
