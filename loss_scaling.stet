@@ -18,6 +18,10 @@ pub type Activation = layer.Activation
 pub type BadNetwork = network.BadNetwork
 pub type BadLayer = stage.BadLayer
 pub type BadWeights = network.BadWeights
+
+pub type Batch = batch.Batch
+pub type Targets = batch.Targets
+pub type BadBatch = batch.BadBatch
 pub type BadInputs = batch.BadInputs
 
 pub type Exponent = scale.Exponent
