@@ -1,6 +1,9 @@
 // A slow and obvious network, which the real one has to match to the last bit. It works on one
 // number at a time, and shares only the caller's description of the layers with the real one.
+import half { F16 }
+import ./batch { Batch }
 import ./layer { Activation, Layer, Shape, Window }
+import ./loss
 
 // For a dense layer, the windows cover the whole input.
 data PlainLayer {
@@ -104,3 +107,38 @@ pub fn PlainNetwork.predict(self, weights: [F32], inputs: [F32]) -> List<F32> {
 
   outputs
 }
+
+// Returns a batch's loss and its scaled gradients, rounded to half floats.
+pub fn PlainNetwork.gradients(self, weights: [F32], batch: Batch, scale: F64) -> (F64, List<F32>) {
+  outputs = @predict(weights, batch.inputs)
+  var slopes = List.filled(outputs.size, F32(0)), sums = List.filled(weights.size, F32(0))
+  batch_loss =
+    loss.measure(outputs, batch.targets, (at, slope) => { slopes[at] = F32(slope * scale) })
+
+  for number, example in batch.inputs.chunks(size_of(@layers[0].input)).list() {
+    signals = @signals(weights, example)
+    var arriving = copy slopes.chunk(number, signals[@layers.size].size)
+    for depth, layer in reverse @layers {
+      var leaving = List.filled(signals[depth].size, F32(0))
+      for at, output in signals[depth + 1] {
+        delta = as_half(match layer.activation {
+          :identity => arriving[at]
+          :relu => if output <= 0.0 { 0.0 } else { arriving[at] }
+          :tanh => arriving[at] * (1.0 - output * output)
+        })
+
+        sums[layer.bias(at)] += delta
+        for link in layer.links(at) {
+          sums[link.weight] = signals[depth][link.input].mul_add(delta, sums[link.weight])
+          leaving[link.input] = delta.mul_add(weights[link.weight], leaving[link.input])
+        }
+      }
+
+      arriving = leaving
+    }
+  }
+
+  (batch_loss, sums.map(as_half))
+}
+
+fn as_half(value: F32) -> F32 { F16.from_f32(value).to_f32() }

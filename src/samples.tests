@@ -1,5 +1,6 @@
 // Networks and numbers for tests to try.
 import random
+import ./batch { Batch }
 import ./layer { Activation, Layer, Shape, Window }
 import ./network { Network }
 
@@ -78,4 +79,16 @@ pub fn Design.network(self, edit rng: random.Rng) -> Network {
   var network = Network(@input, @layers, seed: rng.below(1000))
   network.set_weights(network.weights.map(weight => weight + F32(rng.float() - 0.5) / 16.0))
   network
+}
+
+// Returns a batch with either kind of target.
+pub fn random_batch(edit rng: random.Rng, network: Network, examples: Size) -> Batch {
+  Batch {
+    inputs: noise(edit rng, examples * network.input_size()),
+    targets: if rng.chance(0.5) {
+      :classes(List.filled_by(examples, _ => rng.below(network.output_size())))
+    } else {
+      :values(noise(edit rng, examples * network.output_size()))
+    },
+  }
 }

@@ -1,0 +1,189 @@
+// The backward pass. Sums are made in full precision, and every gradient is stored as a half float:
+// those of the weights, and those that are passed from layer to layer.
+//
+// A stage's `deltas` are the scaled gradients of its sums, before the activation. Each of them is
+// added into a bias's gradient, so one that overflows always shows in the weights' gradients.
+import half { F16 }
+import ./batch { Batch }
+import ./forward
+import ./gradients
+import ./layer { Activation }
+import ./loss
+import ./patches { Axis, Patches }
+import ./product { Sizes }
+import ./scale { Scale }
+import ./stage { Stage }
+
+// Returns a checked batch's loss, and the gradient of `loss * scale` for each weight.
+pub fn loss_and_gradients(
+  stages: [Stage],
+  weights: [F32],
+  batch: Batch,
+  scale: Scale,
+) -> (F64, List<F16>) {
+  // Each stage's outputs are dropped as soon as the backward pass is done with them.
+  var signals = List<List<F32>>()
+  for stage in stages {
+    outputs = forward.outputs(stage, weights, signals.last() else batch.inputs)
+    signals.push(outputs)
+  }
+
+  last_outputs = signals.pop() else panic("a network has at least one stage")
+  last_activation = stages[stages.size - 1].activation
+  var deltas = gradients.zeros(last_outputs.size)
+  batch_loss = loss.measure(last_outputs, batch.targets, (at, slope) => {
+    scaled = F32(slope * F64(scale.value()))
+    deltas[at] = delta(last_activation, last_outputs[at], scaled)
+  })
+
+  var stored = gradients.zeros(weights.size)
+  for depth in reverse 1..stages.size {
+    inputs = signals.pop() else panic("each stage left its outputs")
+    store_weight_gradients(stages[depth], inputs, deltas, edit stored)
+    deltas = earlier_deltas(stages[depth], weights, deltas, inputs, stages[depth - 1].activation)
+  }
+
+  store_weight_gradients(stages[0], batch.inputs, deltas, edit stored)
+  (batch_loss, stored)
+}
+
+// Carries the gradient of an output back through the activation that gave it.
+inline fn delta(activation: Activation, output: F32, gradient: F32) -> F16 {
+  F16.from_f32(match activation {
+    :identity => gradient
+    :relu => if output <= 0.0 { 0.0 } else { gradient }
+    :tanh => gradient * (1.0 - output * output)
+  })
+}
+
+simd fn store_deltas(activation: Activation, outputs: [F32], sums: [F32], edit deltas: [F16]) {
+  require outputs.size == sums.size, deltas.size == sums.size
+
+  for i in 0..sums.size { deltas[i] = delta(activation, outputs[i], sums[i]) }
+}
+
+// Each gradient is summed over the whole batch before it's rounded, so it's rounded only once.
+fn store_weight_gradients(stage: Stage, inputs: [F32], deltas: [F16], edit stored: [F16]) {
+  (patches, filters) = (stage.patches, stage.filters)
+  product.multiply(
+    Sizes { rows: patches.patch_size() + 1, depth: deltas.size / filters, columns: filters },
+    :transposed,
+    (row, from, edit piece) => patches.read_piece(inputs, forward.copy_run, row, from, edit piece),
+    :by_rows,
+    (row, from, edit piece) => {
+      gradients.widen(deltas.chunk(row, filters)[from..from + piece.size], edit piece)
+    },
+    (row, from, sums) => {
+      at = stage.first_weight + row * filters + from
+      gradients.narrow(sums, edit stored[at..at + sums.size])
+    },
+  )
+}
+
+// With a stride, only some taps of the kernel ever reach a given input. The inputs along an axis
+// that the same taps reach make up a phase: `first_input`, and every `stride`th one after it.
+//
+// A phase's gradients are themselves a convolution, of the deltas with those taps in reverse order,
+// and `axis` describes it. So no time goes on the taps that miss.
+data Phase { axis: Axis, first_input: Size, last_tap: Int }
+
+fn phases(forward_axis: Axis) -> List<Phase> {
+  Axis { inputs, outputs, taps, stride, padding } = forward_axis
+  List.filled_by(min(stride, inputs), first_input => {
+    (last_output, first_tap) = ((first_input + padding) / stride, (first_input + padding) % stride)
+    tap_count = (taps - first_tap).ceil_div(stride)
+    axis = Axis {
+      inputs: outputs,
+      outputs: (inputs - first_input).ceil_div(stride),
+      taps: tap_count,
+      stride: 1,
+      padding: tap_count - 1 - last_output,
+    }
+
+    Phase { axis, first_input, last_tap: first_tap + (tap_count - 1) * stride }
+  })
+}
+
+// Returns the deltas of the stage before this one, whose `activation` gave these `inputs`.
+fn earlier_deltas(
+  stage: Stage,
+  all_weights: [F32],
+  deltas: [F16],
+  inputs: [F32],
+  activation: Activation,
+) -> List<F16> {
+  Patches { vertical, horizontal, channels } = stage.patches
+  weights = all_weights[stage.first_weight..stage.end_weight()]
+  examples = inputs.size / stage.patches.input_size()
+
+  var earlier = gradients.zeros(inputs.size)
+  for down in phases(vertical) {
+    for across in phases(horizontal) {
+      patches = Patches { vertical: down.axis, horizontal: across.axis, channels: stage.filters }
+      product.multiply(
+        Sizes {
+          rows: examples * patches.positions(),
+          depth: patches.patch_size(),
+          columns: channels,
+        },
+        :by_rows,
+        (row, from, edit piece) => patches.read_piece(
+          deltas,
+          gradients.widen,
+          row,
+          from,
+          edit piece,
+        ),
+        :transposed,
+        (channel, from, edit piece) => read_taps(
+          stage,
+          weights,
+          down,
+          across,
+          channel,
+          from,
+          edit piece,
+        ),
+        (row, from, sums) => {
+          (example, position) = (row / patches.positions(), row % patches.positions())
+          y = down.first_input + position / across.axis.outputs * vertical.stride
+          x = across.first_input + position % across.axis.outputs * horizontal.stride
+          at = ((example * vertical.inputs + y) * horizontal.inputs + x) * channels + from
+          store_deltas(
+            activation,
+            inputs[at..at + sums.size],
+            sums,
+            edit earlier[at..at + sums.size],
+          )
+        },
+      )
+    }
+  }
+
+  earlier
+}
+
+// Fills `piece` from one input channel's weights, in the order of a phase's patches: by tap, and
+// then by filter.
+fn read_taps(
+  stage: Stage,
+  weights: [F32],
+  down: Phase,
+  across: Phase,
+  channel: Int,
+  from: Int,
+  edit piece: [F32],
+) {
+  Patches { vertical, horizontal, channels } = stage.patches
+  var tap = from / stage.filters, skipped = from % stage.filters, done = 0
+  while done < piece.size {
+    kernel_y = down.last_tap - tap / across.axis.taps * vertical.stride
+    kernel_x = across.last_tap - tap % across.axis.taps * horizontal.stride
+    row = weights.chunk((kernel_y * horizontal.taps + kernel_x) * channels + channel, stage.filters)
+    count = min(stage.filters - skipped, piece.size - done)
+    piece[done..done + count].copy_from(row[skipped..skipped + count])
+    done += count
+    tap += 1
+    skipped = 0
+  }
+}

@@ -1,0 +1,97 @@
+import random
+import ./batch { Targets }
+import ./layer { Layer, Shape, Window }
+import ./network { Network }
+import ./plain { PlainNetwork }
+import ./samples { Design, SmallDesign }
+
+fn stored_gradients(network: Network, batch: Batch, exponent: scale.Exponent) -> List<F16> {
+  loss_and_gradients(network.stages, network.weights, batch, Scale { exponent }).1
+}
+
+fn expect_plain_gradients(design: Design, examples: Size, exponent: scale.Exponent, seed: Int) {
+  var rng = random.new(seed)
+  network = design.network(edit rng)
+  batch = samples.random_batch(edit rng, network, examples)
+  plain = PlainNetwork(design.input, design.layers)
+  (plain_loss, expected) = plain.gradients(network.weights, batch, 2.0.powi(exponent))
+  (batch_loss, stored) =
+    loss_and_gradients(network.stages, network.weights, batch, Scale { exponent })
+
+  expect batch_loss == plain_loss
+  if expected.all(gradient => gradient.is_finite()) {
+    expect stored.map(gradient => gradient.to_f32()) == expected
+  } else {
+    expect gradients.has_overflow(stored)
+  }
+}
+
+test "a small network's gradients are the plain version's" (small: SmallDesign, seed: Int) {
+  expect_plain_gradients(small.design() else return, 3, each(-12, 8, 17), seed)
+}
+
+test "so are those behind every small window" {
+  window = Window { size: each(1..=4), stride: each(1..=5), padding: each(0..=4) }
+  other = Window { size: 3, stride: 2, padding: 1 }
+  layer = each(Layer.conv(3, window, other), Layer.conv(3, other, window))
+  input = Shape { height: 4, width: 5, channels: 1 }
+  expect_plain_gradients(Design { input, layers: [Layer.conv2d(2, 1, :tanh), layer] }, 2, 8, 1)
+}
+
+test "so are a large network's, and a large batch's" {
+  expect_plain_gradients(each(samples.large_designs()), 5, 10, 1)
+  expect_plain_gradients(samples.large_designs()[0], 100, 10, 2)
+}
+
+// The plain version could share a mistake in the calculus, which this can't.
+test "each gradient is the slope that nudging its weight shows" {
+  design = Design {
+    input: Shape { height: 4, width: 5, channels: 2 },
+    layers: [
+      Layer.conv2d(2, 2, :tanh),
+      Layer.conv2d(3, 3, :tanh, stride: 2, padding: 1),
+      Layer.dense(3, each(Activation.all)),
+    ],
+  }
+
+  var rng = random.new(each(0..4))
+  network = design.network(edit rng)
+  batch = samples.random_batch(edit rng, network, 2)
+  nudge = F32(1.0 / 1024.0)
+  for at, stored in stored_gradients(network, batch, 12) {
+    losses = [nudge, -nudge].map(change => {
+      var weights = copy network.weights
+      weights[at] += change
+      loss_and_gradients(network.stages, weights, batch, Scale { exponent: 0 }).0
+    })
+
+    slope = (losses[0] - losses[1]) / F64(2.0 * nudge)
+    expect (F64(stored.to_f32()) / 4096.0).is_near(slope, 1e-3)
+  }
+}
+
+test "a gradient that vanishes in half precision survives when it's scaled" {
+  var network = Network(Shape { channels: 1 }, [Layer.dense(1)])
+  network.set_weights([0.0, 0.0])
+  batch = Batch { inputs: [1.0], targets: :values([F32(2).powi(-30)]) }
+  expect stored_gradients(network, batch, 0)[0].to_f32() == 0.0
+  expect stored_gradients(network, batch, 20)[0].to_f32() == -F32(2).powi(-9)
+}
+
+test "an overflow between layers shows, even if the inputs are zero" {
+  var network = Network(Shape { channels: 1 }, [Layer.dense(1), Layer.dense(1)])
+  network.set_weights([0.0, 0.0, 40000.0, 1.0])
+
+  // The hidden deltas are 80,000 and -80,000, whose true sum would fit.
+  batch = Batch { inputs: [0.0, 0.0], targets: :values([-1.0, 3.0]) }
+  expect gradients.has_overflow(stored_gradients(network, batch, 0))
+  expect not gradients.has_overflow(stored_gradients(network, batch, -1))
+}
+
+test "a forward pass that overflows shows too" {
+  var network =
+    Network(Shape { channels: 1 }, [Layer.dense(2), Layer.dense(1, each(Activation.all))])
+  network.set_weights([1e30, 1e30, 0.0, 0.0, 1.0, -1.0, 0.0])
+  batch = Batch { inputs: [1e30], targets: each(Targets.values([0.0]), :classes([0])) }
+  expect gradients.has_overflow(stored_gradients(network, batch, 0))
+}
