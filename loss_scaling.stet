@@ -6,9 +6,11 @@ import ./src/batch
 import ./src/layer
 import ./src/network
 import ./src/optimizer
+import ./src/run_log
 import ./src/scale
 import ./src/scaler
 import ./src/stage
+import ./src/trainer
 
 pub type Network = network.Network
 pub type Shape = layer.Shape
@@ -32,3 +34,11 @@ pub type BadScaling = scaler.BadScaling
 pub type Optimizer = optimizer.Optimizer
 pub type BadOptimizer = optimizer.BadOptimizer
 pub type Moments = optimizer.Moments
+
+pub type RunLog = run_log.RunLog
+pub type Event = run_log.Event
+
+pub type Trainer = trainer.Trainer
+pub type PendingStep = trainer.PendingStep
+pub type StepReport = trainer.StepReport
+pub type Scaler = scaler.Scaler

@@ -1,8 +1,12 @@
 // A stack of layers, with their weights in full precision.
+import half { F16 }
 import random
 import ./batch { BadInputs }
 import ./forward
+import ./gradients
 import ./layer { Layer, Shape }
+import ./optimizer { Moments, Optimizer }
+import ./scale { Scale }
 import ./stage { BadLayer, Stage, count_of }
 
 pub type Network {
@@ -87,4 +91,17 @@ pub fn Network.predict(self, inputs: [F32]) -> List<F32> fails BadInputs {
   var outputs = forward.outputs(@stages[0], @weights, inputs)
   for stage in @stages[1..] { outputs = forward.outputs(stage, @weights, outputs) }
   outputs
+}
+
+internal fn Network.update(
+  edit self,
+  optimizer: Optimizer,
+  edit moments: Moments,
+  stored: [F16],
+  scale: Scale,
+  step: Int,
+) {
+  proved require gradients.are_finite(stored)
+
+  optimizer.update(edit @weights, edit moments, stored, scale, step)
 }

@@ -54,7 +54,7 @@ fn is_decay(rate: F32) -> Bool { 0.0 <= rate < 1.0 }
 // and `second` is Adam's mean squared gradient. A list that the optimizer doesn't use is empty.
 pub data Moments { first: List<F32>, second: List<F32> }
 
-pub fn Optimizer.starting_moments(self, weight_count: Size) -> Moments {
+internal fn Optimizer.starting_moments(self, weight_count: Size) -> Moments {
   (first_count, second_count) = match @method {
     :sgd(sgd) => (if sgd.momentum == 0.0 { 0 } else { weight_count }, 0)
     :adam(_) => (weight_count, weight_count)
@@ -64,7 +64,7 @@ pub fn Optimizer.starting_moments(self, weight_count: Size) -> Moments {
 }
 
 // `step` counts the updates from 1, including this one.
-pub fn Optimizer.update(
+internal fn Optimizer.update(
   self,
   edit weights: [F32],
   edit moments: Moments,
@@ -72,7 +72,7 @@ pub fn Optimizer.update(
   scale: Scale,
   step: Int,
 ) {
-  // This is the only way to change the master weights, so no overflow can reach them.
+  // This is the only way that training changes the weights, so no overflow can reach them.
   proved require gradients.are_finite(stored)
 
   match @method {

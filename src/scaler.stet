@@ -1,4 +1,5 @@
 // Decides the scale of each step, from whether the steps before it overflowed.
+import json { Json }
 import ./scale { Scale }
 
 // The settings of dynamic loss scaling.
@@ -13,6 +14,7 @@ pub type Scaling {
   claim @growth_interval >= 1
 
 Scaling is Equal
+pub Scaling is Json
 
 pub type BadScaling =
   | bad_start

@@ -1,0 +1,116 @@
+// Takes training steps, each of which is either applied or skipped.
+import half { F16 }
+import ./backward
+import ./batch { BadBatch, Batch }
+import ./gradients
+import ./network { Network }
+import ./optimizer { Moments, Optimizer }
+import ./run_log { RunLog }
+import ./scale { Scale }
+import ./scaler { Scaler, Scaling }
+
+pub type Trainer {
+  // It holds the master weights.
+  pub readonly network: Network,
+  optimizer: Optimizer,
+  pub readonly moments: Moments,
+  // The step counter, which only counts the steps that were applied.
+  pub readonly applied_steps: Int,
+  pub readonly scaler: Scaler,
+  pub readonly log: RunLog,
+}
+  // The log is of this run, and accounts for every batch that wasn't applied.
+  claim @log.scaling == @scaler.scaling
+  claim @scaler.scale == (@log.events.last()?.after else @log.scaling.start)
+  claim @applied_steps + @log.events.count(event => event.was_skipped) == @log.batch_count
+
+// A step whose gradients have been stored, but not yet applied or thrown away. It has to be given
+// to `finish_step` of the trainer that began it, before that trainer takes any other step.
+pub unique type PendingStep {
+  // The batch's loss, unscaled.
+  pub readonly loss: F64,
+  pub readonly scale: Scale,
+  // The gradient of `loss * scale` for each weight.
+  pub readonly gradients: List<F16>,
+  batch: Int,
+} must finish
+
+// The loss is from before the step. If the step was skipped, it may not be finite.
+pub data StepReport { loss: F64, was_skipped: Bool }
+
+pub fn Trainer.new(take network: Network, optimizer: Optimizer, scaling: Scaling) -> Trainer {
+  claim identical(result.network, old network) and result.applied_steps == 0
+  claim result.scaler.scaling == scaling and result.scaler.clean_steps == 0
+  claim result.scaler.scale == scaling.start and result.log.batch_count == 0
+
+  moments = optimizer.starting_moments(network.weights.size)
+  Trainer {
+    network,
+    optimizer,
+    moments,
+    applied_steps: 0,
+    scaler: Scaler(scaling),
+    log: RunLog(scaling),
+  }
+}
+
+// Trains on one batch.
+pub fn Trainer.step(edit self, batch: Batch) -> StepReport fails BadBatch {
+  claim if succeeds { @follows(old self, result.was_skipped) } else { identical(self, old self) }
+
+  pending = @begin_step(batch)
+  @finish_step(pending)
+}
+
+// The first half of `step`, for a caller that wants to see the gradients.
+pub fn Trainer.begin_step(self, batch: Batch) -> PendingStep fails BadBatch {
+  claim if succeeds { result.scale == @scaler.scale }
+
+  batch.check(@network.input_size(), @network.output_size())
+  scale = @scaler.scale
+  (loss, stored) = backward.loss_and_gradients(@network.stages, @network.weights, batch, scale)
+  PendingStep { loss, scale, gradients: stored, batch: @log.batch_count }
+}
+
+// Returns one weight's stored gradient divided by the scale, as the optimizer would see it.
+pub fn PendingStep.unscaled_gradient(self, weight: Int) -> F32 {
+  require 0 <= weight < @gradients.size
+
+  gradients.unscale(@gradients[weight], @scale)
+}
+
+// Applies the step, or skips it if any of its gradients overflowed.
+pub fn Trainer.finish_step(edit self, take pending: PendingStep) -> StepReport {
+  // Otherwise the gradients are of weights that have since changed, or of another trainer's.
+  require pending.batch == @log.batch_count, pending.scale == @scaler.scale
+  require pending.gradients.size == @network.weights.size
+
+  claim result.was_skipped == not gradients.are_finite(old pending.gradients)
+  claim @follows(old self, result.was_skipped)
+
+  PendingStep { loss, scale, gradients: stored, batch: _ } = take pending
+  was_skipped = gradients.has_overflow(stored)
+  if was_skipped {
+    @scaler.record_overflow()
+  } else {
+    @applied_steps += 1
+    @network.update(@optimizer, edit @moments, stored, scale, @applied_steps)
+    @scaler.record_clean_step()
+  }
+
+  @log.record(was_skipped, scale, @scaler.scale)
+  StepReport { loss, was_skipped }
+}
+
+// What one step does to a trainer.
+pub spec fn Trainer.follows(self, before: Trainer, was_skipped: Bool) -> Bool {
+  @log.follows(before.log, was_skipped, before.scaler.scale, @scaler.scale)
+    and if was_skipped {
+      identical(@network, before.network)
+        and identical(@moments, before.moments)
+        and @applied_steps == before.applied_steps
+        and @scaler.follows_overflow(before.scaler)
+    } else {
+      @applied_steps == before.applied_steps + 1 and @scaler.follows_clean_step(before.scaler)
+    }
+}

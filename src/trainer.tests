@@ -1,0 +1,106 @@
+import random
+import ./layer { Layer, Shape }
+import ./plain { PlainNetwork }
+import ./samples { SmallDesign }
+
+// One weight and one bias, which both start at zero.
+fn line_trainer(optimizer: Optimizer, scaling: Scaling) -> Trainer {
+  var network = Network(Shape { channels: 1 }, [Layer.dense(1)])
+  network.set_weights([0.0, 0.0])
+  Trainer(network, optimizer, scaling)
+}
+
+fn point(input: F32, target: F32) -> Batch { Batch { inputs: [input], targets: :values([target]) } }
+
+test "a step stores scaled half floats, and applies them unscaled" {
+  var trainer = line_trainer(Optimizer.sgd(0.25), Scaling(1024.0))
+  pending = trainer.begin_step(point(3.0, 1.0))
+  expect pending.gradients.map(stored => stored.to_f32()) == [-6144.0, -2048.0]
+  expect pending.unscaled_gradient(0) == -6.0
+  expect trainer.finish_step(pending) == StepReport { loss: 1.0, was_skipped: false }
+  expect trainer.network.weights == [1.5, 0.5] and trainer.applied_steps == 1
+}
+
+test "the step that doubles the scale is unscaled by the old one" {
+  var trainer = line_trainer(Optimizer.sgd(0.25), Scaling(1024.0, growth_interval: 1))
+  _ = trainer.step(point(3.0, 1.0))
+  expect trainer.network.weights == [1.5, 0.5] and trainer.scaler.scale.value() == 2048.0
+}
+
+test "a gradient that rounds to 65,504 is applied, and the next one up is skipped" {
+  var trainer = line_trainer(Optimizer.sgd(0.0), Scaling(0.5, floor: 0.5))
+  expect not trainer.step(point(65519.0, 1.0)).was_skipped
+  expect trainer.step(point(65520.0, each(1.0, -1.0))).was_skipped
+}
+
+test "a skipped step leaves no trace on the steps after it" {
+  optimizer = each(Optimizer.adam(0.125), Optimizer.sgd(0.125, momentum: 0.5))
+  var calm = line_trainer(optimizer, Scaling(64.0)), upset = line_trainer(optimizer, Scaling(64.0))
+  for batch in [point(1.0, 1.0), point(2.0, -1.0), point(-1.0, 3.0)] {
+    expect not calm.step(batch).was_skipped and not upset.step(batch).was_skipped
+    expect upset.step(point(1.0, 1e6)).was_skipped
+    expect upset.network.weights == calm.network.weights and upset.moments == calm.moments
+  }
+
+  expect upset.applied_steps == 3 and upset.scaler.scale.value() == 8.0
+}
+
+test "a bad batch isn't a step" {
+  var trainer = line_trainer(Optimizer.adam(), Scaling(64.0))
+  expect trainer.step(point(F32.nan(), 1.0)) fails :bad_inputs(:not_finite(0))
+  expect trainer.log.batch_count == 0 and trainer.scaler.scale.value() == 64.0
+}
+
+// How much larger than usual a batch's targets are.
+table Spike | size: F32 {
+  calm      | 1.0
+  mild      | 1e2
+  sharp     | 1e4
+  extreme   | 1e30
+}
+
+type Spikes = List<Spike> where it.size <= 24
+
+test "a run agrees with the spec's words" (small: SmallDesign, spikes: Spikes, seed: Int) {
+  design = small.design() else return
+  var rng = random.new(seed)
+  network = design.network(edit rng)
+  scaling = Scaling(64.0, floor: 8.0, ceiling: 256.0, growth_interval: 2)
+  var trainer = Trainer(network, Optimizer.sgd(0.001), scaling)
+
+  plain = PlainNetwork(design.input, design.layers)
+  var weights = copy network.weights, scale = F32(64), clean = 0, applied = 0
+  var events = List<(Int, Bool, F32, F32)>()
+  for number, spike in spikes {
+    batch = Batch {
+      inputs: samples.noise(edit rng, 2 * network.input_size()),
+      targets: :values(samples.noise(edit rng, 2 * network.output_size()).map(y => y * spike.size)),
+    }
+
+    (_, halves) = plain.gradients(weights, batch, F64(scale))
+    overflowed = halves.any(gradient => not gradient.is_finite())
+    var next_scale = scale
+    if overflowed {
+      next_scale = max(scale / 2.0, 8.0)
+    } else {
+      for i, gradient in halves { weights[i] -= 0.001 * (gradient / scale) }
+      applied += 1
+      clean += 1
+      if clean == 2 { next_scale = min(scale * 2.0, 256.0) }
+    }
+
+    if overflowed or next_scale != scale {
+      events.push((number, overflowed, scale, next_scale))
+      clean = 0
+    }
+
+    scale = next_scale
+    expect trainer.step(batch).was_skipped == overflowed
+    expect trainer.network.weights == weights and trainer.applied_steps == applied
+    expect trainer.scaler.scale.value() == scale and trainer.scaler.clean_steps == clean
+  }
+
+  expect events == trainer.log.events.map(event => {
+    (event.batch, event.was_skipped, event.before.value(), event.after.value())
+  })
+}
