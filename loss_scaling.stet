@@ -1,4 +1,6 @@
 // Trains small networks on the CPU with half-precision gradients, under dynamic loss scaling.
+//
+// Call `train` for a whole run, or make a `Trainer` to take the steps yourself.
 
 pub module
 
@@ -12,33 +14,52 @@ import ./src/scaler
 import ./src/stage
 import ./src/trainer
 
+// The trained weights are `network.weights`.
+pub data Run { network: Network, log: RunLog }
+
+// Takes a step for each of `source(0)`, `source(1)` and so on, until the source returns none. The
+// same arguments always give the same run, to the last bit.
+pub fn train<E>(
+  take network: Network,
+  source: fn(Int) -> Batch? fails E,
+  optimizer: Optimizer,
+  scaling: Scaling,
+) -> Run fails TrainingError | E {
+  var trainer = Trainer(network, optimizer, scaling)
+  trainer.train(source)
+  Run { network: trainer.network, log: trainer.log }
+}
+
+// Networks.
 pub type Network = network.Network
 pub type Shape = layer.Shape
 pub type Layer = layer.Layer
 pub type Window = layer.Window
 pub type Activation = layer.Activation
-pub type BadNetwork = network.BadNetwork
-pub type BadLayer = stage.BadLayer
-pub type BadWeights = network.BadWeights
 
+// What they're trained with.
 pub type Batch = batch.Batch
 pub type Targets = batch.Targets
-pub type BadBatch = batch.BadBatch
-pub type BadInputs = batch.BadInputs
-
-pub type Exponent = scale.Exponent
-pub type Scale = scale.Scale
-pub type Scaling = scaler.Scaling
-pub type BadScaling = scaler.BadScaling
-
 pub type Optimizer = optimizer.Optimizer
-pub type BadOptimizer = optimizer.BadOptimizer
-pub type Moments = optimizer.Moments
+pub type Scaling = scaler.Scaling
+pub type Scale = scale.Scale
+pub type Exponent = scale.Exponent
 
-pub type RunLog = run_log.RunLog
-pub type Event = run_log.Event
-
+// A run, step by step.
 pub type Trainer = trainer.Trainer
 pub type PendingStep = trainer.PendingStep
 pub type StepReport = trainer.StepReport
+pub type Moments = optimizer.Moments
 pub type Scaler = scaler.Scaler
+pub type RunLog = run_log.RunLog
+pub type Event = run_log.Event
+
+// Failures.
+pub type BadNetwork = network.BadNetwork
+pub type BadLayer = stage.BadLayer
+pub type BadWeights = network.BadWeights
+pub type BadInputs = batch.BadInputs
+pub type BadBatch = batch.BadBatch
+pub type BadOptimizer = optimizer.BadOptimizer
+pub type BadScaling = scaler.BadScaling
+pub type TrainingError = trainer.TrainingError

@@ -38,6 +38,17 @@ pub unique type PendingStep {
 // The loss is from before the step. If the step was skipped, it may not be finite.
 pub data StepReport { loss: F64, was_skipped: Bool }
 
+pub type TrainingError = bad_batch(batch: Int, reason: BadBatch) | diverged
+
+TrainingError is Shown {
+  fn text(self) -> Text {
+    match self {
+      :bad_batch(batch, reason) => "batch {batch} was refused: {reason}"
+      :diverged => "a weight grew too large for an F32, so the learning rate is far too high"
+    }
+  }
+}
+
 pub fn Trainer.new(take network: Network, optimizer: Optimizer, scaling: Scaling) -> Trainer {
   claim identical(result.network, old network) and result.applied_steps == 0
   claim result.scaler.scaling == scaling and result.scaler.clean_steps == 0
@@ -53,6 +64,22 @@ pub fn Trainer.new(take network: Network, optimizer: Optimizer, scaling: Scaling
     log: RunLog(scaling),
   }
 }
+
+// Takes a step for each batch, until the source returns none. The source is given the number of the
+// batch that's wanted, as the log counts them. If this fails, the steps before that are kept.
+pub fn Trainer.train<E>(edit self, source: fn(Int) -> Batch? fails E) fails TrainingError | E {
+  while source(@log.batch_count) is some(next) {
+    report = @step(next) catch reason { fail TrainingError.bad_batch(@log.batch_count, reason) }
+
+    // No scale can mend an infinite weight, so there's no use in skipping all the other batches.
+    if report.was_skipped and @has_diverged() { break }
+  }
+
+  if @has_diverged() { fail TrainingError.diverged }
+}
+
+// Whether a master weight has left the range of an F32, which it never comes back from.
+pub fn Trainer.has_diverged(self) -> Bool { batch.find_not_finite(@network.weights) is not none }
 
 // Trains on one batch.
 pub fn Trainer.step(edit self, batch: Batch) -> StepReport fails BadBatch {
