@@ -1,8 +1,12 @@
 // Applies a step's gradients to the full-precision master weights. Each gradient is unscaled as
 // it's used, so there's never a full-precision copy of them all.
 import half { F16 }
+import parallel
 import ./gradients { unscale }
 import ./scale { Scale }
+
+// How many weights one core updates at a time.
+const part_size = 1 << 16
 
 // Stochastic gradient descent. Each step sets a weight's velocity to `momentum * velocity +
 // gradient`, and takes `learning_rate * velocity` from the weight.
@@ -75,11 +79,35 @@ internal fn Optimizer.update(
   // This is the only way that training changes the weights, so no overflow can reach them.
   proved require gradients.are_finite(stored)
 
+  edit first = moments.first
+  edit second = moments.second
+  parts = weights.size.ceil_div(part_size)
   match @method {
-    :sgd(sgd) if sgd.momentum == 0.0 => sgd.descend(edit weights, stored, scale)
-    :sgd(sgd) => sgd.descend_with_momentum(edit weights, edit moments.first, stored, scale)
-    :adam(adam) =>
-      adam.descend(edit weights, edit moments.first, edit moments.second, stored, scale, step)
+    :sgd(sgd) if sgd.momentum == 0.0 => parallel.each_index(parts, part => {
+      sgd.descend(
+        edit weights.chunk_up_to(part, part_size),
+        stored.chunk_up_to(part, part_size),
+        scale,
+      )
+    })
+    :sgd(sgd) => parallel.each_index(parts, part => {
+      sgd.descend_with_momentum(
+        edit weights.chunk_up_to(part, part_size),
+        edit first.chunk_up_to(part, part_size),
+        stored.chunk_up_to(part, part_size),
+        scale,
+      )
+    })
+    :adam(adam) => parallel.each_index(parts, part => {
+      adam.descend(
+        edit weights.chunk_up_to(part, part_size),
+        edit first.chunk_up_to(part, part_size),
+        edit second.chunk_up_to(part, part_size),
+        stored.chunk_up_to(part, part_size),
+        scale,
+        step,
+      )
+    })
   }
 }
 

@@ -51,6 +51,19 @@ test "the moments of an idle weight decay all the way to zero" {
   expect (moments.first + moments.second).all(moment => moment == 0.0)
 }
 
+test "each weight of a large network is updated as it would be alone" {
+  optimizer = each(Optimizer.sgd(0.5), Optimizer.sgd(0.5, momentum: 0.5), Optimizer.adam())
+  count = 2 * part_size + 5
+  stored = List.filled_by(count, i => F16.from_f32(F32(i % 7 - 3)))
+  var weights = List.filled(count, F32(1)), moments = optimizer.starting_moments(count)
+  for step in 1..=2 {
+    optimizer.update(edit weights, edit moments, stored, Scale { exponent: 0 }, step)
+  }
+
+  alone = List.filled_by(7, i => after_steps(optimizer, [F32(i - 3), F32(i - 3)], 0).0)
+  for i, weight in weights { expect weight == alone[i % 7] }
+}
+
 test "bad settings are refused" {
   expect Optimizer.sgd(each(-0.1, F32.nan(), F32.infinity())) fails :bad_learning_rate
   expect Optimizer.adam(-0.1) fails :bad_learning_rate

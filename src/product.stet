@@ -5,10 +5,17 @@
 // gradient is only in full precision while its block is being summed.
 //
 // Each item of a product is one chain of fused multiply-adds, from zero and in order. So the result
-// doesn't depend on the size of the blocks or on the processor.
+// doesn't depend on the size of the blocks, on the processor or on the number of cores.
 
-// Three blocks take 108 KB, which fits in the cache of a small board.
+// A workspace's three blocks take 108 KB, which fits in the cache of a small board.
 const block_size = 96
+
+// How many blocks may be summed at once, on several cores. Each needs a workspace.
+const max_wave_size = 8
+
+// A block with fewer multiply-adds than this is summed sooner than it can be handed to another
+// core.
+const min_shared_work = 200_000
 
 // A tile's sums fill 12 of the 16 vector registers of AVX2.
 const tile_rows = 6
@@ -16,6 +23,10 @@ const tile_columns = 16
 
 type Block = [[F32; block_size]; block_size]
 type Extent = Int where 0 <= it <= block_size
+
+const empty_block: Block = [[0.0; block_size]; block_size]
+
+data Workspace { left: Block = empty_block, right: Block = empty_block, sums: Block = empty_block }
 
 // The left matrix is `rows` by `depth`, and the right one is `depth` by `columns`.
 pub data Sizes { rows: Size, depth: Size, columns: Size }
@@ -29,37 +40,52 @@ pub type Layout = by_rows | transposed
 pub fn multiply(
   sizes: Sizes,
   left_layout: Layout,
-  read_left: fn(Int, Int, edit [F32]),
+  read_left: pure fn(Int, Int, edit [F32]),
   right_layout: Layout,
-  read_right: fn(Int, Int, edit [F32]),
+  read_right: pure fn(Int, Int, edit [F32]),
   write: fn(Int, Int, [F32]),
 ) {
-  var left = empty_block(), right = empty_block(), sums = empty_block()
-  for column in 0..sizes.columns by block_size {
-    columns = extent(column, sizes.columns)
-    for row in 0..sizes.rows by block_size {
-      rows = extent(row, sizes.rows)
-      for r in 0..rows { sums[r][..columns].fill(0.0) }
+  blocks = sizes.rows.ceil_div(block_size) * sizes.columns.ceil_div(block_size)
+  is_worth_sharing = sizes.depth >= min_shared_work / (block_size * extent(0, sizes.columns))
+  wave_size = if is_worth_sharing { max_wave_size } else { 1 }
+
+  // The blocks of a wave are summed side by side, and then written one after another.
+  var workspaces = List.filled_by(min(blocks, wave_size), _ => Workspace {})
+  for first in 0..blocks by wave_size {
+    count = min(blocks - first, wave_size)
+    workspaces[..count].parallel_each((i, edit space) => {
+      Place { row, rows, column, columns } = place_of(first + i, sizes)
+      for r in 0..rows { space.sums[r][..columns].fill(0.0) }
       for inner in 0..sizes.depth by block_size {
         depth = extent(inner, sizes.depth)
-        load(edit left, left_layout, read_left, row, rows, inner, depth)
-        load(edit right, right_layout, read_right, inner, depth, column, columns)
-        add_product(left, right, edit sums, rows, depth, columns)
+        load(edit space.left, left_layout, read_left, row, rows, inner, depth)
+        load(edit space.right, right_layout, read_right, inner, depth, column, columns)
+        add_product(space.left, space.right, edit space.sums, rows, depth, columns)
       }
+    })
 
-      for r in 0..rows { write(row + r, column, sums[r][..columns]) }
+    for i, space in workspaces[..count] {
+      Place { row, rows, column, columns } = place_of(first + i, sizes)
+      for r in 0..rows { write(row + r, column, space.sums[r][..columns]) }
     }
   }
 }
 
-inline fn empty_block() -> Block { [[0.0; block_size]; block_size] }
+// Where a block is in the product.
+data Place { row: Int, rows: Extent, column: Int, columns: Extent }
+
+fn place_of(block: Int, sizes: Sizes) -> Place {
+  across = sizes.columns.ceil_div(block_size)
+  (row, column) = (block / across * block_size, block % across * block_size)
+  Place { row, rows: extent(row, sizes.rows), column, columns: extent(column, sizes.columns) }
+}
 
 fn extent(start: Int, end: Int) -> Extent { min(end - start, block_size) }
 
 fn load(
   edit block: Block,
   layout: Layout,
-  read_piece: fn(Int, Int, edit [F32]),
+  read_piece: pure fn(Int, Int, edit [F32]),
   row: Int,
   rows: Extent,
   column: Int,

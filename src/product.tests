@@ -29,13 +29,7 @@ fn written(sizes: Sizes, left: Matrix, right: Matrix, layouts: [Layout]) -> List
   items
 }
 
-test "each item is written once, and is exactly the plain sum, at the edges of tiles and blocks" {
-  sizes = Sizes {
-    rows: each(0, 1, 7, 96, 97),
-    depth: each(0, 1, 96, 193),
-    columns: each(1, 17, 97),
-  }
-
+fn expect_plain_product(sizes: Sizes) {
   var rng = random.new(1)
   left = random_matrix(edit rng, sizes.rows, sizes.depth)
   right = random_matrix(edit rng, sizes.depth, sizes.columns)
@@ -50,6 +44,15 @@ test "each item is written once, and is exactly the plain sum, at the edges of t
   }
 
   expect written(sizes, left, right, [each(Layout.all), each(Layout.all)]) == expected
+}
+
+test "each item is written once, and is exactly the plain sum, at the edges of tiles and blocks" {
+  (rows, depth, columns) = (each(0, 1, 7, 96, 97), each(0, 1, 96, 193), each(1, 17, 97))
+  expect_plain_product(Sizes { rows, depth, columns })
+}
+
+test "so is each item of a product that takes more than one wave" {
+  expect_plain_product(Sizes { rows: 300, depth: 30, columns: 200 })
 }
 
 test "an infinity in one block doesn't leak into the next" {
