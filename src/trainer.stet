@@ -24,6 +24,22 @@ pub type Trainer {
   claim @scaler.scale == (@log.events.last()?.after else @log.scaling.start)
   claim @applied_steps + @log.events.count(event => event.was_skipped) == @log.batch_count
 
+  // Over the whole run, the scale never grew early, late or by more than double. Every overflow and
+  // change of scale is an event, so the batches between two events are a run of clean steps.
+  claim @scaler.clean_steps == @log.batch_count - clean_since(@log, @log.events.size)
+  claim every i, event in @log.events {
+    if event.after.exponent > event.before.exponent {
+      not event.was_skipped
+        and event.after.exponent == event.before.exponent + 1
+        and event.batch + 1 - clean_since(@log, i) == @log.scaling.growth_interval
+    }
+  }
+
+// The first batch after the first `count` events of the log.
+spec fn clean_since(log: RunLog, count: Int) -> Int {
+  if 0 < count <= log.events.size { log.events[count - 1].batch + 1 } else { 0 }
+}
+
 // A step whose gradients have been stored, but not yet applied or thrown away. It has to be given
 // to `finish_step` of the trainer that began it, before that trainer takes any other step.
 pub unique type PendingStep {

@@ -1,4 +1,6 @@
 import random
+import sim
+import tasks
 import ./layer { Layer, Shape }
 import ./plain { PlainNetwork }
 import ./samples { SmallDesign }
@@ -49,6 +51,16 @@ test "a bad batch isn't a step" {
   var trainer = line_trainer(Optimizer.adam(), Scaling(64.0))
   expect trainer.step(point(F32.nan(), 1.0)) fails :bad_inputs(:not_finite(0))
   expect trainer.log.batch_count == 0 and trainer.scaler.scale.value() == 64.0
+}
+
+test "a step that another has overtaken is never applied" {
+  sim.allow_panics(1)
+  expect tasks.isolated(() => {
+    var trainer = line_trainer(Optimizer.adam(), Scaling(64.0))
+    overtaken = trainer.begin_step(point(1.0, 1.0))
+    _ = trainer.step(point(2.0, 1.0)) catch _ {}
+    trainer.finish_step(overtaken)
+  }) fails tasks.StopReport { .. }
 }
 
 // How much larger than usual a batch's targets are.
