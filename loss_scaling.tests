@@ -87,3 +87,15 @@ test "weights that grow to infinity are reported, even on the last step" {
   expect trainer.train(n => batches.get(n)) fails :diverged
   expect trainer.log.batch_count == min(batches.size, 2)
 }
+
+test "a failure's message says what's wrong, and where" {
+  layer = BadNetwork.bad_layer(2, :kernel_exceeds_input)
+  expect "{layer}" == "layer 2 can't be built: its kernel is larger than its padded input"
+
+  batch = TrainingError.bad_batch(7, :bad_inputs(:partial_example(5, 2)))
+  expect "{batch}" == "batch 7 was refused: 5 inputs don't divide into examples of 2"
+  expect "{BadBatch.wrong_target_count(4, 3)}" == "the batch needs 4 targets, and has 3"
+  expect "{BadWeights.wrong_count(4, 3)}" == "the network has 4 weights, and not 3"
+  expect "{BadScaling.bad_floor}" == "the floor has to be a power of two from 2^-48 to 2^125"
+  expect "{BadOptimizer.bad_epsilon}" == "epsilon has to be finite and more than 0"
+}

@@ -38,6 +38,12 @@ test "so are those behind every small window" {
   expect_plain_gradients(Design { input, layers: [Layer.conv2d(2, 1, :tanh), layer] }, 2, 8, 1)
 }
 
+test "so are those behind the largest stride, with a vast padding" {
+  layer = Layer.conv2d(3, 2, stride: Size.max_items(), padding: each(0, 1 << 40))
+  input = Shape { height: 4, width: 5, channels: 1 }
+  expect_plain_gradients(Design { input, layers: [Layer.conv2d(2, 1, :tanh), layer] }, 2, 8, 1)
+}
+
 test "so are a large network's, and a large batch's" {
   expect_plain_gradients(each(samples.large_designs()), 5, 10, 1)
   expect_plain_gradients(samples.large_designs()[0], 100, 10, 2)

@@ -39,6 +39,10 @@ test "a network that can't be built is refused" {
   expect Network(input, [Layer.conv2d(1, 2)]) fails :bad_layer(0, :kernel_exceeds_input)
   expect Network(input, [Layer.dense(Int.max_value())]) fails :bad_layer(0, :too_large)
   expect Network(input, [Layer.conv2d(1, 1, padding: 1 << 30)]) fails :bad_layer(0, :too_large)
+
+  // Each of these layers would fit in a list by itself.
+  wide = Layer.dense(3 << 22)
+  expect Network(input, [wide, wide, wide]) fails :bad_layer(2, :too_large)
 }
 
 test "no numbers make fitting a layer panic" (filters: Int, vertical: Window, horizontal: Window) {
