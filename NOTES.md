@@ -8,6 +8,8 @@
   change, so nothing is logged and the count goes on.
 - **Is a skipped step's batch tried again?** No. The step is "thrown away", and the next step takes
   the next batch.
+- **Does a replay need only the log?** No. The log holds the scaling settings and what happened, and
+  the caller supplies the same network, optimizer and batches again.
 
 ## Rules that must always hold
 1. A step in which any gradient overflowed never reaches my weights, and every other step does.
@@ -21,3 +23,21 @@
    same log and weights again.
 7. The gradients are those of my network's loss, rounded only by the arithmetic and by being stored
    as half floats.
+
+## Other rules
+- A scale above 2^125 is refused because unscaling would round, and one below 2^-48 because Adam's
+  squared gradient could overflow.
+- A NaN gradient counts as an overflow. A gradient that rounds to zero doesn't.
+- The step that doubles the scale is applied, and is unscaled by the scale that it ran at.
+- The step counter, which Adam's bias correction uses, counts applied steps. The log and the batch
+  source count all batches, from 0.
+- A batch that's empty, doesn't fit the network or holds a NaN or an infinity is refused. It isn't a
+  step, so it doesn't halve the scale or appear in the log. Batches may differ in size.
+- If a learning rate drives a master weight to infinity, `train` fails with `:diverged`. A caller that
+  takes the steps itself can ask `has_diverged()`.
+- An optimizer moment smaller than the least normal F32 (about 1e-38) is kept as zero.
+- A network's weights are ordered layer by layer: by kernel row, kernel column, input channel and
+  output channel, and then that layer's biases. They start uniformly random, and biases start at zero.
+- A convolution pads with zeros, and drops a last window that doesn't fit.
+- A pending step belongs to the trainer that began it. Another trainer refuses it only if their batch
+  counts, scales or numbers of weights differ.
