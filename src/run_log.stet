@@ -1,7 +1,7 @@
 // The record of a run's skipped steps and changes of scale.
 import json { Json }
 import ./scale { Scale }
-import ./scaler { Scaling }
+import ./scaler { Scaler, Scaling }
 
 // A step that was skipped, or changed the scale, or both. `batch` counts every batch from 0,
 // including the skipped ones. That step ran at the scale `before`, and the next one ran at `after`.
@@ -25,6 +25,55 @@ pub type RunLog {
   claim every event in @events { 0 <= event.batch < @batch_count }
   claim every i in 1..@events.size { @events[i - 1].batch < @events[i].batch }
 
+  // A log that's read from JSON is tested against these too, so it's one that a run could leave.
+  claim every i, event in @events { event.before == scale_after(@scaling, @events, i) },
+    "an event doesn't start at the scale that the run had reached"
+  claim every event in @events { is_allowed(@scaling, event.after) },
+    "a scale isn't between the floor and the ceiling"
+  claim every event in @events {
+    if event.was_skipped {
+      event.after.exponent == max(event.before.exponent - 1, @scaling.floor.exponent)
+    }
+  },
+    "a skipped step doesn't halve the scale"
+  claim every i, event in @events {
+    if not event.was_skipped {
+      event.after.exponent == event.before.exponent + 1
+        and event.batch + 1 - clean_since(@events, i) == @scaling.growth_interval
+    }
+  },
+    "an applied step's event isn't a doubling at the end of a full run of clean steps"
+  claim every i, event in @events {
+    not is_overdue(@scaling, event.before, event.batch - clean_since(@events, i))
+  },
+    "a doubling is missing before an event"
+  claim not is_overdue(
+    @scaling,
+    scale_after(@scaling, @events, @events.size),
+    @batch_count - clean_since(@events, @events.size),
+  ),
+    "a doubling is missing after the last event"
+
+// The scale once the first `count` events have happened.
+pub spec fn scale_after(scaling: Scaling, events: [Event], count: Int) -> Scale {
+  if 0 < count <= events.size { events[count - 1].after } else { scaling.start }
+}
+
+// The first batch after the first `count` events. Every overflow and change of scale is an event,
+// so the batches from there to the next event are a run of clean steps.
+pub spec fn clean_since(events: [Event], count: Int) -> Int {
+  if 0 < count <= events.size { events[count - 1].batch + 1 } else { 0 }
+}
+
+spec fn is_allowed(scaling: Scaling, scale: Scale) -> Bool {
+  scaling.floor.exponent <= scale.exponent <= scaling.ceiling.exponent
+}
+
+// Whether this many clean steps in a row should already have doubled the scale.
+spec fn is_overdue(scaling: Scaling, scale: Scale, clean_steps: Int) -> Bool {
+  clean_steps >= scaling.growth_interval and scale != scaling.ceiling
+}
+
 RunLog is Equal
 pub RunLog is Json
 
@@ -32,15 +81,30 @@ internal fn RunLog.new(scaling: Scaling) -> RunLog {
   RunLog { scaling, batch_count: 0, events: [] }
 }
 
-// Notes how the next batch ended.
-internal fn RunLog.record(edit self, was_skipped: Bool, before: Scale, after: Scale) {
-  claim @follows(old self, was_skipped, before, after)
+// Notes how the next batch ended, given the scaler as it was before that step and after it.
+internal fn RunLog.record(edit self, was_skipped: Bool, before: Scaler, after: Scaler) {
+  proved require @leads_to(before)
+  proved require if was_skipped {
+    after.follows_overflow(before)
+  } else {
+    after.follows_clean_step(before)
+  }
 
-  if was_skipped or before != after {
-    @events.push(Event { batch: @batch_count, was_skipped, before, after })
+  claim @follows(old self, was_skipped, before.scale, after.scale) and @leads_to(after)
+
+  if was_skipped or before.scale != after.scale {
+    event = Event { batch: @batch_count, was_skipped, before: before.scale, after: after.scale }
+    @events.push(event)
   }
 
   @batch_count += 1
+}
+
+// Whether the logged run leaves its scaler in this state.
+pub spec fn RunLog.leads_to(self, scaler: Scaler) -> Bool {
+  scaler.scaling == @scaling
+    and scaler.scale == scale_after(@scaling, @events, @events.size)
+    and scaler.clean_steps == @batch_count - clean_since(@events, @events.size)
 }
 
 // The log has one more batch, which has an event exactly if it was skipped or changed the scale.
@@ -60,6 +124,17 @@ pub spec fn RunLog.follows(
 
 // Returns the scale that a batch ran at, or none if the run had no such batch.
 pub fn RunLog.scale_at(self, batch: Int) -> Scale? {
+  claim (result is not none) == (0 <= batch < @batch_count)
+  claim if result is some(scale) { is_allowed(@scaling, scale) }
+
+  // It's the scale that the events before that batch left.
+  claim every count in 0..=@events.size {
+    if clean_since(@events, count) <= batch < @batch_count
+        and (count == @events.size or batch <= @events[count].batch) {
+      result == scale_after(@scaling, @events, count)
+    }
+  }
+
   if not (0 <= batch < @batch_count) { return none }
 
   earlier_events = @events.partition_point(event => event.batch < batch)

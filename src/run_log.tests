@@ -1,15 +1,13 @@
-import ./scaler { Scaler }
-
 // What happened at one batch, whether or not it was an event.
 data Row { was_skipped: Bool, before: Scale, after: Scale }
 
 fn logged(scaling: Scaling, overflows: [Bool]) -> (RunLog, List<Row>) {
   var log = RunLog(scaling), scaler = Scaler(scaling), rows = List<Row>()
   for was_skipped in overflows {
-    before = scaler.scale
+    before = scaler
     if was_skipped { scaler.record_overflow() } else { scaler.record_clean_step() }
-    log.record(was_skipped, before, scaler.scale)
-    rows.push(Row { was_skipped, before, after: scaler.scale })
+    log.record(was_skipped, before, scaler)
+    rows.push(Row { was_skipped, before: before.scale, after: scaler.scale })
   }
 
   (log, rows)
@@ -68,4 +66,69 @@ test "a log reads back from JSON, and a damaged one is refused" {
   )
 
   expect text.contains(good) and json.try_decode<RunLog>(text.replace(good, bad)) is none
+}
+
+// A log's fields, without its rules.
+data Forged is Json { scaling: Scaling, batch_count: Int, events: List<Event> }
+
+fn read_back(batch_count: Int, events: [Event]) -> RunLog? {
+  forged = Forged { scaling: narrow_scaling(), batch_count, events: copy events }
+  json.try_decode<RunLog>(json.encode(forged))
+}
+
+fn narrow_scaling() -> Scaling { Scaling(4.0, floor: 2.0, ceiling: 8.0, growth_interval: 2) }
+
+fn event(batch: Int, was_skipped: Bool, before: scale.Exponent, after: scale.Exponent) -> Event {
+  Event { batch, was_skipped, before: Scale { exponent: before }, after: Scale { exponent: after } }
+}
+
+test "a log that breaks a rule of the scale is refused" {
+  expect read_back(3, [event(1, false, 2, 3), event(2, true, 3, 2)]) is not none
+
+  expect read_back(2, [event(1, false, 2, 90)]) is none  // It's beyond the ceiling.
+  expect read_back(1, [event(0, true, 2, 3)]) is none  // A skip raises the scale.
+  expect read_back(3, [event(1, false, 2, 3), event(2, true, 2, 1)]) is none  // They don't join.
+  expect read_back(1, [event(0, false, 2, 3)]) is none  // It doubles early.
+  expect read_back(3, [event(2, false, 2, 3)]) is none  // It doubles late.
+  expect read_back(2, []) is none  // It never doubles.
+}
+
+test "batch numbers at the ends of an Int are read without a panic" {
+  (least, most) = (Int.min_value(), Int.max_value())
+  expect read_back(most, [event(1, false, 2, 3), event(most - 1, true, 3, 2)]) is not none
+  expect read_back(each(least, most), [event(each(least, most), each(true, false), 2, 3)]) is none
+}
+
+test "a short log is read exactly if some run leaves it" {
+  set_time_limit(120s)
+
+  batch_count = each(0..=4)
+  real = List.filled_by(1 << batch_count, bits => {
+    logged(narrow_scaling(), List.filled_by(batch_count, i => ((bits >> i) & 1) == 1)).0.events
+  })
+
+  var choices = List<Event>()
+  for batch in 0..=batch_count {
+    for before in 1..=3 {
+      for after in 0..=4 {
+        choices.extend([event(batch, true, before, after), event(batch, false, before, after)])
+      }
+    }
+  }
+
+  // Each real log is tried as it is, and with any one event left out, replaced or added.
+  for events in real {
+    var tries: List<List<Event>> = [events]
+    for at in 0..=events.size {
+      (head, tail) = (events[..at], events[min(at + 1, events.size)..])
+      tries.push(head + tail)
+      for choice in choices {
+        tries.extend([head + [choice] + tail, head + [choice] + events[at..]])
+      }
+    }
+
+    for tried in tries {
+      expect (read_back(batch_count, tried) is not none) == real.has(tried)
+    }
+  }
 }

@@ -19,26 +19,11 @@ pub type Trainer {
   pub readonly scaler: Scaler,
   pub readonly log: RunLog,
 }
-  // The log is of this run, and accounts for every batch that wasn't applied.
-  claim @log.scaling == @scaler.scaling
-  claim @scaler.scale == (@log.events.last()?.after else @log.scaling.start)
+  // The log is of this run, so the rules that a RunLog keeps are true of the whole run.
+  claim @log.leads_to(@scaler)
+
+  // It accounts for every batch that wasn't applied.
   claim @applied_steps + @log.events.count(event => event.was_skipped) == @log.batch_count
-
-  // Over the whole run, the scale never grew early, late or by more than double. Every overflow and
-  // change of scale is an event, so the batches between two events are a run of clean steps.
-  claim @scaler.clean_steps == @log.batch_count - clean_since(@log, @log.events.size)
-  claim every i, event in @log.events {
-    if event.after.exponent > event.before.exponent {
-      not event.was_skipped
-        and event.after.exponent == event.before.exponent + 1
-        and event.batch + 1 - clean_since(@log, i) == @log.scaling.growth_interval
-    }
-  }
-
-// The first batch after the first `count` events of the log.
-spec fn clean_since(log: RunLog, count: Int) -> Int {
-  if 0 < count <= log.events.size { log.events[count - 1].batch + 1 } else { 0 }
-}
 
 // A step whose gradients have been stored, but not yet applied or thrown away. It has to be given
 // to `finish_step` of the trainer that began it, before that trainer takes any other step.
@@ -133,6 +118,7 @@ pub fn Trainer.finish_step(edit self, take pending: PendingStep) -> StepReport {
 
   PendingStep { loss, scale, gradients: stored, batch: _ } = take pending
   was_skipped = gradients.has_overflow(stored)
+  scaler_before = @scaler
   if was_skipped {
     @scaler.record_overflow()
   } else {
@@ -141,7 +127,7 @@ pub fn Trainer.finish_step(edit self, take pending: PendingStep) -> StepReport {
     @scaler.record_clean_step()
   }
 
-  @log.record(was_skipped, scale, @scaler.scale)
+  @log.record(was_skipped, scaler_before, @scaler)
   StepReport { loss, was_skipped }
 }
 
