@@ -39,5 +39,6 @@
 - A network's weights are ordered layer by layer: by kernel row, kernel column, input channel and
   output channel, and then that layer's biases. They start uniformly random, and biases start at zero.
 - A convolution pads with zeros, and drops a last window that doesn't fit.
-- A pending step belongs to the trainer that began it. Another trainer refuses it only if their batch
-  counts, scales or numbers of weights differ.
+- A pending step can only be finished by a trainer that has the same layers, weights, scale and batch
+  count as the one that began it had then. Any other panics, and `can_finish` tells beforehand.
+- A saved log that no run could have left is refused when it's read.

@@ -93,6 +93,29 @@ pub fn Network.predict(self, inputs: [F32]) -> List<F32> fails BadInputs {
   outputs
 }
 
+// Whether both have the same layers and the same weights, to the last bit.
+internal fn Network.is_identical_to(self, other: Network) -> Bool {
+  claim result == identical(self, other)
+
+  @stages == other.stages and have_same_bits(@weights, other.weights)
+}
+
+// Unlike `==`, this finds a NaN equal to itself, so a network that has diverged is still itself.
+simd fn have_same_bits(ours: [F32], theirs: [F32]) -> Bool {
+  claim result == identical(ours, theirs)
+
+  if ours.size != theirs.size { return false }
+
+  var differences: u32 = 0
+  for i in 0..ours.size {
+    invariant (differences == 0) == every k in 0..i { identical(ours[k], theirs[k]) }
+
+    differences |= ours[i].bits() ^ theirs[i].bits()
+  }
+
+  differences == 0
+}
+
 internal fn Network.update(
   edit self,
   optimizer: Optimizer,

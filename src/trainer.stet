@@ -10,8 +10,8 @@ import ./scale { Scale }
 import ./scaler { Scaler, Scaling }
 
 pub type Trainer {
-  // It holds the master weights.
-  pub readonly network: Network,
+  // It holds the master weights, which a pending step shares without copying them.
+  pub readonly network: Frozen<Network>,
   optimizer: Optimizer,
   pub readonly moments: Moments,
   // The step counter, which only counts the steps that were applied.
@@ -34,6 +34,8 @@ pub unique type PendingStep {
   // The gradient of `loss * scale` for each weight.
   pub readonly gradients: List<F16>,
   batch: Int,
+  // The network that the gradients are of.
+  network: Frozen<Network>,
 } must finish
 
 // The loss is from before the step. If the step was skipped, it may not be finite.
@@ -51,13 +53,13 @@ TrainingError is Shown {
 }
 
 pub fn Trainer.new(take network: Network, optimizer: Optimizer, scaling: Scaling) -> Trainer {
-  claim identical(result.network, old network) and result.applied_steps == 0
+  claim identical(result.network.value, old network) and result.applied_steps == 0
   claim result.scaler.scaling == scaling and result.scaler.clean_steps == 0
   claim result.scaler.scale == scaling.start and result.log.batch_count == 0
 
   moments = optimizer.starting_moments(network.weights.size)
   Trainer {
-    network,
+    network: Frozen.of(network),
     optimizer,
     moments,
     applied_steps: 0,
@@ -87,17 +89,17 @@ pub fn Trainer.step(edit self, batch: Batch) -> StepReport fails BadBatch {
   claim if succeeds { @follows(old self, result.was_skipped) } else { identical(self, old self) }
 
   pending = @begin_step(batch)
-  @finish_step(pending)
+  @apply_or_skip(pending)
 }
 
 // The first half of `step`, for a caller that wants to see the gradients.
 pub fn Trainer.begin_step(self, batch: Batch) -> PendingStep fails BadBatch {
-  claim if succeeds { result.scale == @scaler.scale }
+  claim if succeeds { @is_source_of(result) }
 
   batch.check(@network.input_size(), @network.output_size())
   scale = @scaler.scale
   (loss, stored) = backward.loss_and_gradients(@network.stages, @network.weights, batch, scale)
-  PendingStep { loss, scale, gradients: stored, batch: @log.batch_count }
+  PendingStep { loss, scale, gradients: stored, batch: @log.batch_count, network: @network }
 }
 
 // Returns one weight's stored gradient divided by the scale, as the optimizer would see it.
@@ -107,28 +109,61 @@ pub fn PendingStep.unscaled_gradient(self, weight: Int) -> F32 {
   gradients.unscale(@gradients[weight], @scale)
 }
 
+// Whether the step is one that this trainer could have begun as it is now. If not, its gradients
+// are of weights that have since changed, or of another network's.
+pub fn Trainer.can_finish(self, pending: PendingStep) -> Bool {
+  claim result == @is_source_of(pending)
+
+  pending.batch == @log.batch_count
+    and pending.scale == @scaler.scale
+    and pending.network.is_identical_to(@network)
+}
+
+pub spec fn Trainer.is_source_of(self, pending: PendingStep) -> Bool {
+  pending.batch == @log.batch_count
+    and pending.scale == @scaler.scale
+    and identical(pending.network.value, @network.value)
+}
+
 // Applies the step, or skips it if any of its gradients overflowed.
 pub fn Trainer.finish_step(edit self, take pending: PendingStep) -> StepReport {
-  // Otherwise the gradients are of weights that have since changed, or of another trainer's.
-  require pending.batch == @log.batch_count, pending.scale == @scaler.scale
-  require pending.gradients.size == @network.weights.size
+  require @can_finish(pending)
 
   claim result.was_skipped == not gradients.are_finite(old pending.gradients)
   claim @follows(old self, result.was_skipped)
 
-  PendingStep { loss, scale, gradients: stored, batch: _ } = take pending
+  @apply_or_skip(pending)
+}
+
+// `step` calls this directly, since it has no need to compare all the weights.
+fn Trainer.apply_or_skip(edit self, take pending: PendingStep) -> StepReport {
+  proved require @is_source_of(pending)
+
+  claim result.was_skipped == not gradients.are_finite(old pending.gradients)
+  claim @follows(old self, result.was_skipped)
+
+  (loss, scale, stored) = pending.into_parts()
   was_skipped = gradients.has_overflow(stored)
   scaler_before = @scaler
   if was_skipped {
     @scaler.record_overflow()
   } else {
     @applied_steps += 1
-    @network.update(@optimizer, edit @moments, stored, scale, @applied_steps)
+    @network.edit_value(network => {
+      network.update(@optimizer, edit @moments, stored, scale, @applied_steps)
+    })
+
     @scaler.record_clean_step()
   }
 
   @log.record(was_skipped, scaler_before, @scaler)
   StepReport { loss, was_skipped }
+}
+
+// Gives up the step's share of the network, which would otherwise be copied when it's updated.
+fn PendingStep.into_parts(take self) -> (F64, Scale, List<F16>) {
+  PendingStep { loss, scale, gradients: stored, batch: _, network: _ } = take self
+  (loss, scale, stored)
 }
 
 // What one step does to a trainer.

@@ -1,7 +1,7 @@
 import random
 import sim
 import tasks
-import ./layer { Layer, Shape }
+import ./layer { Activation, Layer, Shape }
 import ./plain { PlainNetwork }
 import ./samples { SmallDesign }
 
@@ -61,6 +61,46 @@ test "a step that another has overtaken is never applied" {
     _ = trainer.step(point(2.0, 1.0)) catch _ {}
     trainer.finish_step(overtaken)
   }) fails tasks.StopReport { .. }
+}
+
+fn trainer_of(take network: Network, weights: [F32]) -> Trainer {
+  network.set_weights(weights)
+  Trainer(network, Optimizer.sgd(0.25), Scaling(64.0))
+}
+
+test "a step is never applied to another trainer's weights, or to other layers" {
+  (activation, weight) = each((Activation.identity, F32(1)), (:identity, 1e-45), (:tanh, 0.0))
+  first = trainer_of(Network(Shape { channels: 1 }, [Layer.dense(1)]), [0.0, 0.0])
+  other = trainer_of(Network(Shape { channels: 1 }, [Layer.dense(1, activation)]), [weight, 0.0])
+
+  sim.allow_panics(1)
+  expect tasks.isolated(() => {
+    var second = copy other
+    second.finish_step(first.begin_step(point(1.0, 1.0)))
+  }) fails tasks.StopReport { .. }
+}
+
+test "a copy of a trainer can finish its step, until they've taken different ones" {
+  var trainer = line_trainer(Optimizer.sgd(0.25), Scaling(64.0)), twin = copy trainer
+  _ = twin.finish_step(trainer.begin_step(point(3.0, 1.0)))
+  expect twin.network.weights == [1.5, 0.5] and trainer.network.weights == [0.0, 0.0]
+
+  _ = trainer.step(point(1.0, 1.0))
+  pending = trainer.begin_step(point(1.0, 1.0))
+  can_finish = (trainer.can_finish(pending), twin.can_finish(pending))
+  _ = trainer.finish_step(pending)
+  expect can_finish == (true, false)
+}
+
+test "a trainer whose weights aren't numbers still finishes its own step" {
+  var trainer = line_trainer(Optimizer.adam(), Scaling(1.0))
+  trainer.network.edit_value(network => {
+    var moments = Moments { first: [F32.nan(), 0.0], second: [0.0, 0.0] }
+    network.update(trainer.optimizer, edit moments, gradients.zeros(2), trainer.scaler.scale, 1)
+  })
+
+  expect trainer.network.weights[0].is_nan()
+  expect trainer.finish_step(trainer.begin_step(point(1.0, 1.0))).was_skipped
 }
 
 // How much larger than usual a batch's targets are.
