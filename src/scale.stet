@@ -20,9 +20,11 @@ Scale is Shown {
 
 // Returns none unless the value is a power of two from 2^-48 to 2^125.
 pub fn Scale.of(value: F64) -> Scale? {
-  (fraction, exponent) = value.frexp()
-  if fraction != 0.5 { return none }
-  Scale { exponent: try Exponent.of(exponent - 1) }
+  claim if result is some(scale) { F64(scale.value()) == value }
+
+  (_, exponent) = value.frexp()
+  scale = Scale { exponent: try Exponent.of(exponent - 1) }
+  if F64(scale.value()) == value { scale } else { none }
 }
 
 pub fn Scale.value(self) -> F32 { power_of_two(@exponent) }
@@ -34,4 +36,17 @@ fn power_of_two(exponent: Int) -> F32 {
   require -126 <= exponent <= 127
 
   F32.from_bits(u32(exponent + 127) << 23)
+}
+
+// Every scale is its power of two: 2^0 is 1, and each is exactly twice the one below it.
+pub proof fn is_a_power_of_two(exponent: Exponent) {
+  spec scale = Scale { exponent }
+
+  claim if exponent == 0 { scale.value() == 1.0 }
+  claim if exponent > min_exponent {
+    scale.value() == 2.0 * Scale { exponent: exponent - 1 }.value()
+  }
+
+  claim Scale.of(F64(scale.value())) == scale
+  prove if exponent > min_exponent { power_of_two(exponent) == 2.0 * power_of_two(exponent - 1) }
 }

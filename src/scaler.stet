@@ -49,6 +49,10 @@ pub fn Scaling.new(
       and result.growth_interval == growth_interval
   }
 
+  claim if (Scale.of(floor), Scale.of(start), Scale.of(ceiling)) is (some(a), some(b), some(c)) {
+    succeeds == (a.exponent <= b.exponent <= c.exponent and growth_interval >= 1)
+  }
+
   first = Scale.of(start) else fail :bad_start
   lowest = Scale.of(floor) else fail :bad_floor
   highest = Scale.of(ceiling) else fail :bad_ceiling
