@@ -21,6 +21,8 @@ pub fn loss_and_gradients(
   batch: Batch,
   scale: Scale,
 ) -> (F64, List<F16>) {
+  claim result.1.size == weights.size
+
   // Each stage's outputs are dropped as soon as the backward pass is done with them.
   var signals = List<List<F32>>()
   for stage in stages {

@@ -5,7 +5,7 @@ import ./batch { BadInputs }
 import ./forward
 import ./gradients
 import ./layer { Layer, Shape }
-import ./optimizer { Moments, Optimizer }
+import ./optimizer { Moments, Optimizer, Values }
 import ./scale { Scale }
 import ./stage { BadLayer, Stage, count_of }
 
@@ -125,6 +125,16 @@ internal fn Network.update(
   step: Int,
 ) {
   proved require gradients.are_finite(stored)
+  proved require stored.size == @weights.size, optimizer.fits(moments, @weights.size)
+
+  claim @stages == old @stages and optimizer.fits(moments, @weights.size)
+  claim optimizer.has_updated(
+    Values.of(old @weights, old moments),
+    Values.of(@weights, moments),
+    stored,
+    scale,
+    step,
+  )
 
   optimizer.update(edit @weights, edit moments, stored, scale, step)
 }

@@ -1,5 +1,7 @@
 // Applies a step's gradients to the full-precision master weights. Each gradient is unscaled as
 // it's used, so there's never a full-precision copy of them all.
+part update_rules
+
 import half { F16 }
 import parallel
 import ./gradients { unscale }
@@ -59,12 +61,23 @@ fn is_decay(rate: F32) -> Bool { 0.0 <= rate < 1.0 }
 pub data Moments { first: List<F32>, second: List<F32> }
 
 internal fn Optimizer.starting_moments(self, weight_count: Size) -> Moments {
+  claim @fits(result, weight_count)
+  claim every moment in result.first + result.second { moment == 0.0 }
+
   (first_count, second_count) = match @method {
     :sgd(sgd) => (if sgd.momentum == 0.0 { 0 } else { weight_count }, 0)
     :adam(_) => (weight_count, weight_count)
   }
 
   Moments { first: List.filled(first_count, F32(0)), second: List.filled(second_count, F32(0)) }
+}
+
+// Whether these are the moments that this optimizer keeps for so many weights.
+pub spec fn Optimizer.fits(self, moments: Moments, weight_count: Int) -> Bool {
+  (moments.first.size, moments.second.size) == match @method {
+    :sgd(sgd) => (if sgd.momentum == 0.0 { 0 } else { weight_count }, 0)
+    :adam(_) => (weight_count, weight_count)
+  }
 }
 
 // `step` counts the updates from 1, including this one.
@@ -76,14 +89,33 @@ internal fn Optimizer.update(
   scale: Scale,
   step: Int,
 ) {
+  spec before = Values {
+    weights: old weights,
+    first: old moments.first,
+    second: old moments.second,
+  }
+
   // This is the only way that training changes the weights, so no overflow can reach them.
   proved require gradients.are_finite(stored)
+  proved require stored.size == weights.size, @fits(moments, weights.size)
+
+  claim @fits(moments, weights.size)
+  claim @has_updated(before, Values.of(weights, moments), stored, scale, step)
 
   edit first = moments.first
   edit second = moments.second
   parts = weights.size.ceil_div(part_size)
   match @method {
     :sgd(sgd) if sgd.momentum == 0.0 => parallel.each_index(parts, part => {
+      invariant @is_partway(
+        before,
+        Values { weights, first, second },
+        stored,
+        scale,
+        step,
+        part * part_size,
+      )
+
       sgd.descend(
         edit weights.chunk_up_to(part, part_size),
         stored.chunk_up_to(part, part_size),
@@ -91,6 +123,15 @@ internal fn Optimizer.update(
       )
     })
     :sgd(sgd) => parallel.each_index(parts, part => {
+      invariant @is_partway(
+        before,
+        Values { weights, first, second },
+        stored,
+        scale,
+        step,
+        part * part_size,
+      )
+
       sgd.descend_with_momentum(
         edit weights.chunk_up_to(part, part_size),
         edit first.chunk_up_to(part, part_size),
@@ -99,6 +140,15 @@ internal fn Optimizer.update(
       )
     })
     :adam(adam) => parallel.each_index(parts, part => {
+      invariant @is_partway(
+        before,
+        Values { weights, first, second },
+        stored,
+        scale,
+        step,
+        part * part_size,
+      )
+
       adam.descend(
         edit weights.chunk_up_to(part, part_size),
         edit first.chunk_up_to(part, part_size),
@@ -114,6 +164,10 @@ internal fn Optimizer.update(
 simd fn Sgd.descend(self, edit weights: [F32], stored: [F16], scale: Scale) {
   require stored.size == weights.size
 
+  claim every i in 0..weights.size {
+    identical(weights[i], @plain_rule((old weights)[i], unscale(stored[i], scale)))
+  }
+
   for i in 0..weights.size { weights[i] -= @learning_rate * unscale(stored[i], scale) }
 }
 
@@ -125,6 +179,13 @@ simd fn Sgd.descend_with_momentum(
   scale: Scale,
 ) {
   require stored.size == weights.size, velocities.size == weights.size
+
+  claim every i in 0..weights.size {
+    identical(
+      (weights[i], velocities[i]),
+      @momentum_rule((old weights)[i], (old velocities)[i], unscale(stored[i], scale)),
+    )
+  }
 
   for i in 0..weights.size {
     velocity = @momentum * velocities[i] + unscale(stored[i], scale)
@@ -143,6 +204,19 @@ simd fn Adam.descend(
   step: Int,
 ) {
   require stored.size == weights.size, means.size == weights.size, mean_squares.size == weights.size
+
+  claim every i in 0..weights.size {
+    identical(
+      (weights[i], means[i], mean_squares[i]),
+      @rule(
+        (old weights)[i],
+        (old means)[i],
+        (old mean_squares)[i],
+        unscale(stored[i], scale),
+        step,
+      ),
+    )
+  }
 
   mean_correction = F32(1.0 / (1.0 - F64(@beta1).powi(step)))
   spread_correction = F32(1.0 / (1.0 - F64(@beta2).powi(step)).sqrt())

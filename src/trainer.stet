@@ -4,7 +4,7 @@ import ./backward
 import ./batch { BadBatch, Batch }
 import ./gradients
 import ./network { Network }
-import ./optimizer { Moments, Optimizer }
+import ./optimizer { Moments, Optimizer, Values }
 import ./run_log { RunLog }
 import ./scale { Scale }
 import ./scaler { Scaler, Scaling }
@@ -19,6 +19,8 @@ pub type Trainer {
   pub readonly scaler: Scaler,
   pub readonly log: RunLog,
 }
+  claim @optimizer.fits(@moments, @network.weights.size)
+
   // The log is of this run, so the rules that a RunLog keeps are true of the whole run.
   claim @log.leads_to(@scaler)
 
@@ -37,6 +39,7 @@ pub unique type PendingStep {
   // The network that the gradients are of.
   network: Frozen<Network>,
 } must finish
+  claim @gradients.size == @network.weights.size
 
 // The loss is from before the step. If the step was skipped, it may not be finite.
 pub data StepReport { loss: F64, was_skipped: Bool }
@@ -54,6 +57,8 @@ TrainingError is Shown {
 
 pub fn Trainer.new(take network: Network, optimizer: Optimizer, scaling: Scaling) -> Trainer {
   claim identical(result.network.value, old network) and result.applied_steps == 0
+  claim identical(result.optimizer, optimizer)
+  claim every moment in result.moments.first + result.moments.second { moment == 0.0 }
   claim result.scaler.scaling == scaling and result.scaler.clean_steps == 0
   claim result.scaler.scale == scaling.start and result.log.batch_count == 0
 
@@ -86,7 +91,12 @@ pub fn Trainer.has_diverged(self) -> Bool { batch.find_not_finite(@network.weigh
 
 // Trains on one batch.
 pub fn Trainer.step(edit self, batch: Batch) -> StepReport fails BadBatch {
-  claim if succeeds { @follows(old self, result.was_skipped) } else { identical(self, old self) }
+  claim if succeeds {
+    @follows(old self, (old self).gradients_for(batch))
+      and result.was_skipped == (@applied_steps == old @applied_steps)
+  } else {
+    identical(self, old self)
+  }
 
   pending = @begin_step(batch)
   @apply_or_skip(pending)
@@ -94,7 +104,9 @@ pub fn Trainer.step(edit self, batch: Batch) -> StepReport fails BadBatch {
 
 // The first half of `step`, for a caller that wants to see the gradients.
 pub fn Trainer.begin_step(self, batch: Batch) -> PendingStep fails BadBatch {
-  claim if succeeds { @is_source_of(result) }
+  claim if succeeds {
+    @is_source_of(result) and result.gradients == @gradients_for(batch)
+  }
 
   batch.check(@network.input_size(), @network.output_size())
   scale = @scaler.scale
@@ -130,7 +142,7 @@ pub fn Trainer.finish_step(edit self, take pending: PendingStep) -> StepReport {
   require @can_finish(pending)
 
   claim result.was_skipped == not gradients.are_finite(old pending.gradients)
-  claim @follows(old self, result.was_skipped)
+  claim @follows(old self, old pending.gradients)
 
   @apply_or_skip(pending)
 }
@@ -140,7 +152,7 @@ fn Trainer.apply_or_skip(edit self, take pending: PendingStep) -> StepReport {
   proved require @is_source_of(pending)
 
   claim result.was_skipped == not gradients.are_finite(old pending.gradients)
-  claim @follows(old self, result.was_skipped)
+  claim @follows(old self, old pending.gradients)
 
   (loss, scale, stored) = pending.into_parts()
   was_skipped = gradients.has_overflow(stored)
@@ -166,15 +178,31 @@ fn PendingStep.into_parts(take self) -> (F64, Scale, List<F16>) {
   (loss, scale, stored)
 }
 
-// What one step does to a trainer.
-pub spec fn Trainer.follows(self, before: Trainer, was_skipped: Bool) -> Bool {
+// What the backward pass stores for a batch, at this trainer's weights and scale.
+pub spec fn Trainer.gradients_for(self, batch: Batch) -> [F16] {
+  backward.loss_and_gradients(@network.stages, @network.weights, batch, @scaler.scale).1
+}
+
+// What a step with these gradients does to a trainer.
+pub spec fn Trainer.follows(self, before: Trainer, stored: [F16]) -> Bool {
+  was_skipped = not gradients.are_finite(stored)
   @log.follows(before.log, was_skipped, before.scaler.scale, @scaler.scale)
+    and identical(@optimizer, before.optimizer)
     and if was_skipped {
       identical(@network, before.network)
         and identical(@moments, before.moments)
         and @applied_steps == before.applied_steps
         and @scaler.follows_overflow(before.scaler)
     } else {
-      @applied_steps == before.applied_steps + 1 and @scaler.follows_clean_step(before.scaler)
+      @network.stages == before.network.stages
+        and @applied_steps == before.applied_steps + 1
+        and @scaler.follows_clean_step(before.scaler)
+        and @optimizer.has_updated(
+          Values.of(before.network.weights, before.moments),
+          Values.of(@network.weights, @moments),
+          stored,
+          before.scaler.scale,
+          @applied_steps,
+        )
     }
 }
