@@ -25,6 +25,19 @@ pub fn train<E>(
   optimizer: Optimizer,
   scaling: Scaling,
 ) -> Run fails TrainingError | E {
+  // It's one call of `Trainer.train` on a new trainer, whose weights and log it returns.
+  claim before Trainer.train(started, _) {
+    identical(started, Trainer(old network, optimizer, scaling))
+  }
+
+  claim fails == Trainer.train failed _
+  claim if succeeds {
+    Trainer.train.calls.size == 1
+      and every Trainer.train(ended, _) returned _ {
+        identical(result.network, ended.network.value) and result.log == ended.log
+      }
+  }
+
   var trainer = Trainer(network, optimizer, scaling)
   trainer.train(source)
   Run { network: trainer.network, log: trainer.log }

@@ -62,6 +62,22 @@ test "a run that overflows at the floor goes on, and logs every skip" {
   expect run.log.events.map(event => event.after.value()) == [2.0, 1.0, 1.0, 1.0]
 }
 
+test "a run asks for each batch once, in order, and ends as the same steps taken by hand do" {
+  targets: List<F32> = [1.0, 1e9, -2.0, 0.5, 1e9, 1e9, 3.0, -1.0]
+  batches = targets.map(y => Batch { inputs: [1.0, y / 4.0], targets: :values([y, -y]) })
+  scaling = Scaling(64.0, growth_interval: 2)
+  var by_hand = Trainer(xor_network(), Optimizer.adam(0.05), scaling), asked = List<Int>()
+  for batch in batches { _ = by_hand.step(batch) }
+
+  run = train(xor_network(), number => {
+    asked.push(number)
+    batches.get(asked.size - 1)
+  }, Optimizer.adam(0.05), scaling)
+
+  expect asked == [0, 1, 2, 3, 4, 5, 6, 7, 8] and by_hand.applied_steps == 5
+  expect run.log == by_hand.log and run.network.weights == by_hand.network.weights
+}
+
 data Unreadable {}
 
 test "a trainer can carry on after a bad batch, or a failure of its source" {

@@ -76,7 +76,34 @@ pub fn Trainer.new(take network: Network, optimizer: Optimizer, scaling: Scaling
 // Takes a step for each batch, until the source returns none. The source is given the number of the
 // batch that's wanted, as the log counts them. If this fails, the steps before that are kept.
 pub fn Trainer.train<E>(edit self, source: fn(Int) -> Batch? fails E) fails TrainingError | E {
-  while source(@log.batch_count) is some(next) {
+  spec first = old @log.batch_count
+
+  // The source is asked for each number in turn, and each batch gets one step before the next.
+  claim before fetch(_, number) {
+    number == first + Trainer.step.calls.size and fetch.calls.size == Trainer.step.calls.size
+  }
+
+  claim before Trainer.step(_, given) {
+    fetch.calls.size == Trainer.step.calls.size + 1
+      and last fetch returned some(fetched)
+      and identical(fetched, given)
+  }
+
+  // Nothing but those steps changes the trainer, even if the run fails.
+  claim before Trainer.step(trainer, _) { trainer.is_as_steps_left_it(old self) }
+  claim Trainer.step failed _ or @is_as_steps_left_it(old self)
+  claim every Trainer.step(left, _) failed _ { fails and identical(self, left) }
+
+  // It only succeeds once the source has run out, and all its batches have been steps.
+  claim if succeeds {
+    last fetch returned none
+      and fetch.calls.size == Trainer.step.calls.size + 1
+      and @log.batch_count == first + Trainer.step.calls.size
+  }
+
+  claim fails == (fetch failed _ or Trainer.step failed _ or @has_diverged())
+
+  while fetch(source, @log.batch_count) is some(next) {
     report = @step(next) catch reason { fail TrainingError.bad_batch(@log.batch_count, reason) }
 
     // No scale can mend an infinite weight, so there's no use in skipping all the other batches.
@@ -86,8 +113,23 @@ pub fn Trainer.train<E>(edit self, source: fn(Int) -> Batch? fails E) fails Trai
   if @has_diverged() { fail TrainingError.diverged }
 }
 
+// A claim can't name a parameter's calls, so it names this function's.
+fn fetch<E>(source: fn(Int) -> Batch? fails E, number: Int) -> Batch? fails E { source(number) }
+
+spec fn Trainer.is_as_steps_left_it(self, start: Trainer) -> Bool {
+  if Trainer.step called {
+    last Trainer.step(left, _) returned _ and identical(self, left)
+  } else {
+    identical(self, start)
+  }
+}
+
 // Whether a master weight has left the range of an F32, which it never comes back from.
-pub fn Trainer.has_diverged(self) -> Bool { batch.find_not_finite(@network.weights) is not none }
+pub fn Trainer.has_diverged(self) -> Bool {
+  claim result == any weight in @network.weights { not weight.is_finite() }
+
+  batch.find_not_finite(@network.weights) is not none
+}
 
 // Trains on one batch.
 pub fn Trainer.step(edit self, batch: Batch) -> StepReport fails BadBatch {
