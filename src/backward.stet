@@ -12,7 +12,7 @@ import ./loss
 import ./patches { Axis, Patches }
 import ./product { Sizes }
 import ./scale { Scale }
-import ./stage { Stage }
+import ./stage { Stage, is_fitted }
 
 // Returns a checked batch's loss, and the gradient of `loss * scale` for each weight.
 pub fn loss_and_gradients(
@@ -89,21 +89,74 @@ fn store_weight_gradients(stage: Stage, inputs: [F32], deltas: [F16], edit store
 // and `axis` describes it. So no time goes on the taps that miss.
 data Phase { axis: Axis, first_input: Size, last_tap: Int }
 
-fn phases(forward_axis: Axis) -> List<Phase> {
-  Axis { inputs, outputs, taps, stride, padding } = forward_axis
-  List.filled_by(min(stride, inputs), first_input => {
-    (last_output, first_tap) = ((first_input + padding) / stride, (first_input + padding) % stride)
-    tap_count = (taps - first_tap).ceil_div(stride)
-    axis = Axis {
-      inputs: outputs,
-      outputs: (inputs - first_input).ceil_div(stride),
-      taps: tap_count,
-      stride: 1,
-      padding: tap_count - 1 - last_output,
-    }
+// Its inputs and taps are among the forward axis's, and it reaches no further than that does.
+spec fn Phase.lies_in(self, forward_axis: Axis) -> Bool {
+  Axis { inputs, outputs, taps, stride, padding: _ } = forward_axis
+  @axis.inputs == outputs
+    and @axis.stride == 1
+    and 1 <= @axis.outputs <= min(inputs, outputs + taps)
+    and @first_input + (@axis.outputs - 1) * stride < inputs
+    and @axis.taps <= taps
+    and (@axis.taps - 1) * stride <= @last_tap < taps
+    and @axis.padding.abs() <= outputs + taps
+}
 
-    Phase { axis, first_input, last_tap: first_tap + (tap_count - 1) * stride }
-  })
+fn phases(forward_axis: Axis) -> List<Phase> {
+  proved require is_fitted(forward_axis)
+
+  claim every phase in result { phase.lies_in(forward_axis) }
+
+  List.filled_by(
+    min(forward_axis.stride, forward_axis.inputs),
+    first => phase_from(forward_axis, first),
+  )
+}
+
+fn phase_from(forward_axis: Axis, first_input: Size) -> Phase {
+  proved require is_fitted(forward_axis), first_input < forward_axis.inputs
+
+  claim result.lies_in(forward_axis)
+
+  Axis { inputs, outputs, taps, stride, padding } = forward_axis
+  (last_output, first_tap) = ((first_input + padding) / stride, (first_input + padding) % stride)
+  tap_count = (taps - first_tap).ceil_div(stride)
+  input_count = (inputs - first_input).ceil_div(stride)
+  prove 0 <= tap_count <= taps, first_tap + (tap_count - 1) * stride < taps
+  prove 1 <= input_count <= inputs, first_input + (input_count - 1) * stride < inputs
+  prove (last_output + input_count - 1) * stride < (outputs + taps) * stride
+  prove last_output + input_count <= outputs + taps
+
+  axis = Axis {
+    inputs: outputs,
+    outputs: input_count,
+    taps: tap_count,
+    stride: 1,
+    padding: tap_count - 1 - last_output,
+  }
+
+  Phase { axis, first_input, last_tap: first_tap + (tap_count - 1) * stride }
+}
+
+// The patches of a stage's deltas that a phase of each axis sees.
+fn phase_patches(stage: Stage, down: Phase, across: Phase) -> Patches {
+  spec vertical = stage.patches.vertical
+  spec horizontal = stage.patches.horizontal
+
+  proved require down.lies_in(vertical), across.lies_in(horizontal)
+
+  claim result.vertical == down.axis and result.horizontal == across.axis
+  claim result.channels == stage.filters
+
+  spec filters = stage.filters
+  proof product_grows(down.axis.outputs, across.axis.outputs, vertical.inputs, horizontal.inputs)
+  proof product_grows(down.axis.taps, across.axis.taps, vertical.taps, horizontal.taps)
+  prove vertical.inputs * horizontal.inputs <= Size.max_items()
+  prove vertical.taps * horizontal.taps * filters <= Size.max_items()
+  prove horizontal.taps * filters <= Size.max_items(),
+    horizontal.outputs * filters <= Size.max_items()
+  prove vertical.taps <= Size.max_items(), vertical.outputs <= Size.max_items()
+  prove down.axis.is_in_range(1), across.axis.is_in_range(filters)
+  Patches(down.axis, across.axis, stage.filters)
 }
 
 // Returns the deltas of the stage before this one, whose `activation` gave these `inputs`.
@@ -121,7 +174,7 @@ fn earlier_deltas(
   var earlier = gradients.zeros(inputs.size)
   for down in phases(vertical) {
     for across in phases(horizontal) {
-      patches = Patches { vertical: down.axis, horizontal: across.axis, channels: stage.filters }
+      patches = phase_patches(stage, down, across)
       product.multiply(
         Sizes {
           rows: examples * patches.positions(),

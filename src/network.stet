@@ -7,14 +7,15 @@ import ./gradients
 import ./layer { Layer, Shape }
 import ./optimizer { Moments, Optimizer, Values }
 import ./scale { Scale }
-import ./stage { BadLayer, Stage, count_of }
+import ./stage { BadLayer, Stage, are_chained, count_of, is_shape, size_of }
 
 pub type Network {
-  internal stages: List<Stage>,
+  internal readonly stages: List<Stage>,
   // Each layer's weights in turn, ordered by kernel row, kernel column, input channel and then
   // output channel, and followed by that layer's biases.
   pub readonly weights: List<F32>,
 }
+  claim are_chained(@stages, @weights.size)
 
 // A layer's position counts from 0.
 pub type BadNetwork = bad_input_shape | no_layers | bad_layer(position: Int, reason: BadLayer)
@@ -42,12 +43,22 @@ BadWeights is Shown {
 
 // The same seed always gives the same starting weights.
 pub fn Network.new(input: Shape, layers: [Layer], seed: Int = 0) -> Network fails BadNetwork {
-  sides = [input.height, input.width, input.channels]
-  if sides.any(side => side < 1) or count_of(sides) is none { fail :bad_input_shape }
+  claim never panics
+
+  Shape { height, width, channels } = input
+  if height < 1 or width < 1 or channels < 1 { fail :bad_input_shape }
+  if count_of(height, width, channels) is none { fail :bad_input_shape }
   if layers.is_empty() { fail :no_layers }
 
   var stages = List<Stage>(), shape = input, weight_count: Size = 0
   for position, layer in layers {
+    invariant stages.size == position and is_shape(shape)
+    invariant if position == 0 {
+      weight_count == 0
+    } else {
+      are_chained(stages, weight_count) and size_of(shape) == stages[position - 1].output_size()
+    }
+
     stage = Stage(layer, shape, weight_count) catch reason { fail :bad_layer(position, reason) }
     shape = stage.output_shape()
     weight_count = stage.end_weight()
@@ -65,6 +76,8 @@ pub fn Network.new(input: Shape, layers: [Layer], seed: Int = 0) -> Network fail
 // Draws uniform weights that keep a signal's variance steady from layer to layer (He's rule for a
 // ReLU, and otherwise LeCun's). The biases are left at zero.
 fn randomize(stage: Stage, edit weights: [F32], edit rng: random.Rng) {
+  proved require weights.size >= stage.weight_count()
+
   fan_in = stage.patches.patch_size()
   limit = ((if stage.activation is :relu { 6.0 } else { 3.0 }) / F64(fan_in)).sqrt()
   for edit weight in weights[..fan_in * stage.filters] {

@@ -6,7 +6,41 @@ pub data Axis { inputs: Size, outputs: Size, taps: Size, stride: Size, padding: 
 
 // A matrix with a row for each output position of each example. The row holds that position's
 // patch, and then a 1 for the bias to be multiplied by.
-pub data Patches { vertical: Axis, horizontal: Axis, channels: Size }
+pub type Patches {
+  pub readonly vertical: Axis,
+  pub readonly horizontal: Axis,
+  pub readonly channels: Size,
+}
+  claim are_in_range(@vertical, @horizontal, @channels)
+
+pub fn Patches.new(vertical: Axis, horizontal: Axis, channels: Size) -> Patches {
+  proved require are_in_range(vertical, horizontal, channels)
+
+  Patches { vertical, horizontal, channels }
+}
+
+// The sizes fit in lists, and no offset that's worked out from them can overflow. A kernel may have
+// no taps, and the padding may be negative, as they can be in the backward pass.
+pub spec fn are_in_range(down: Axis, across: Axis, channels: Int) -> Bool {
+  channels >= 1
+    and down.is_in_range(1)
+    and across.is_in_range(channels)
+    and 1 <= down.inputs * across.inputs * channels <= Size.max_items()
+    and 1 <= down.outputs * across.outputs <= Size.max_items()
+    and down.taps * across.taps * channels <= Size.max_items()
+}
+
+// `spacing` is how many numbers lie between one input and the next.
+pub spec fn Axis.is_in_range(self, spacing: Int) -> Bool {
+  @inputs >= 1
+    and @outputs >= 1
+    and @taps * spacing <= Size.max_items()
+    and (@outputs - 1) * @stride * spacing <= max_offset
+    and -max_offset <= @padding * spacing <= max_offset
+}
+
+// This is far enough inside an Int's range that a few offsets can be added up.
+const max_offset = 1 << 56
 
 // How many numbers one example has.
 pub fn Patches.input_size(self) -> Size { @vertical.inputs * @horizontal.inputs * @channels }
