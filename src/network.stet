@@ -1,13 +1,13 @@
 // A stack of layers, with their weights in full precision.
 import half { F16 }
 import random
-import ./batch { BadInputs }
+import ./batch { BadInputs, Form }
 import ./forward
 import ./gradients
 import ./layer { Layer, Shape }
 import ./optimizer { Moments, Optimizer, Values }
 import ./scale { Scale }
-import ./stage { BadLayer, Stage, are_chained, count_of, is_shape, size_of }
+import ./stage { BadLayer, Stage, are_chained, count_of, have_room, is_shape, size_of }
 
 pub type Network {
   internal readonly stages: List<Stage>,
@@ -91,6 +91,25 @@ pub fn Network.input_size(self) -> Size { @stages[0].patches.input_size() }
 // How many numbers it puts out for one example.
 pub fn Network.output_size(self) -> Size { @stages[@stages.size - 1].output_size() }
 
+// A batch is limited to the examples whose outputs fit in a list, at every stage.
+internal fn Network.form(self) -> Form {
+  claim result.input_size == @input_size() and result.output_size == @output_size()
+  claim have_room(@stages, result.max_examples) and not have_room(@stages, result.max_examples + 1)
+
+  var widest: Size = 1
+  for done, stage in @stages {
+    invariant 1 <= widest <= Size.max_items()
+      and every earlier in @stages[..done] { earlier.output_size() <= widest }
+    invariant widest == 1 or any earlier in @stages[..done] { earlier.output_size() == widest }
+
+    widest = max(widest, stage.output_size())
+  }
+
+  max_examples = Size.max_items() / widest
+  prove have_room(@stages, max_examples)
+  Form { input_size: @input_size(), output_size: @output_size(), max_examples }
+}
+
 // Replaces all the weights, for example with those of an earlier run.
 pub fn Network.set_weights(edit self, weights: [F32]) fails BadWeights {
   if weights.size != @weights.size { fail :wrong_count(@weights.size, weights.size) }
@@ -100,7 +119,9 @@ pub fn Network.set_weights(edit self, weights: [F32]) fails BadWeights {
 
 // Returns the last layer's outputs for each example in turn.
 pub fn Network.predict(self, inputs: [F32]) -> List<F32> fails BadInputs {
-  _ = batch.count_examples(inputs, @input_size())
+  claim succeeds == batch.are_examples(inputs, @form())
+
+  _ = batch.count_examples(inputs, @form())
   var outputs = forward.outputs(@stages[0], @weights, inputs)
   for stage in @stages[1..] { outputs = forward.outputs(stage, @weights, outputs) }
   outputs

@@ -146,3 +146,8 @@ pub spec fn are_chained(stages: [Stage], weight_count: Int) -> Bool {
         and stages[i].first_weight == stages[i - 1].end_weight()
     }
 }
+
+// Each stage's outputs for this many examples fit in a list.
+pub spec fn have_room(stages: [Stage], examples: Int) -> Bool {
+  every stage in stages { examples * stage.output_size() <= Size.max_items() }
+}

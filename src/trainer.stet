@@ -133,6 +133,7 @@ pub fn Trainer.has_diverged(self) -> Bool {
 
 // Trains on one batch.
 pub fn Trainer.step(edit self, batch: Batch) -> StepReport fails BadBatch {
+  claim succeeds == batch.fits((old self).network.form())
   claim if succeeds {
     @follows(old self, (old self).gradients_for(batch))
       and result.was_skipped == (@applied_steps == old @applied_steps)
@@ -146,11 +147,12 @@ pub fn Trainer.step(edit self, batch: Batch) -> StepReport fails BadBatch {
 
 // The first half of `step`, for a caller that wants to see the gradients.
 pub fn Trainer.begin_step(self, batch: Batch) -> PendingStep fails BadBatch {
+  claim succeeds == batch.fits(@network.form())
   claim if succeeds {
     @is_source_of(result) and result.gradients == @gradients_for(batch)
   }
 
-  batch.check(@network.input_size(), @network.output_size())
+  batch.check(@network.form())
   scale = @scaler.scale
   (loss, stored) = backward.loss_and_gradients(@network.stages, @network.weights, batch, scale)
   PendingStep { loss, scale, gradients: stored, batch: @log.batch_count, network: @network }

@@ -53,6 +53,16 @@ test "a bad batch isn't a step" {
   expect trainer.log.batch_count == 0 and trainer.scaler.scale.value() == 64.0
 }
 
+test "a batch whose outputs no list could hold is refused" {
+  // The first layer puts out just under 2^48 numbers for each example, and the second puts out one.
+  wide = Layer.conv2d(1, 1, padding: (1 << 23) - 1)
+  network = Network(Shape { channels: 1 }, [wide, Layer.conv2d(1, 1, stride: 1 << 24)])
+  var trainer = Trainer(network, Optimizer.adam(), Scaling(64.0))
+  batch = Batch { inputs: List.filled(512, F32(1)), targets: :classes(List.filled(512, 0)) }
+  expect network.predict(batch.inputs) fails :too_many_examples(1)
+  expect trainer.step(batch) fails :bad_inputs(:too_many_examples(1))
+}
+
 test "a step that another has overtaken is never applied" {
   sim.allow_panics(1)
   expect tasks.isolated(() => {
