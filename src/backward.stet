@@ -7,12 +7,13 @@ import half { F16 }
 import ./batch { Batch }
 import ./forward
 import ./gradients
+import ./indexes
 import ./layer { Activation }
 import ./loss
 import ./patches { Axis, Patches }
 import ./product { Sizes }
 import ./scale { Scale }
-import ./stage { Stage, is_fitted }
+import ./stage { Stage, are_chained, have_room, is_fitted }
 
 // Returns a checked batch's loss, and the gradient of `loss * scale` for each weight.
 pub fn loss_and_gradients(
@@ -21,18 +22,35 @@ pub fn loss_and_gradients(
   batch: Batch,
   scale: Scale,
 ) -> (F64, List<F16>) {
+  spec input_size = stages[0].patches.input_size()
+  spec examples = batch.inputs.size / input_size
+
+  proved require are_chained(stages, weights.size)
+  proved require examples >= 1,
+    batch.inputs.size == examples * input_size,
+    have_room(stages, examples)
+  proved require batch.targets.suit(examples, stages[stages.size - 1].output_size())
+
+  claim never panics
   claim result.1.size == weights.size
 
   // Each stage's outputs are dropped as soon as the backward pass is done with them.
   var signals = List<List<F32>>()
-  for stage in stages {
+  for done, stage in stages {
+    invariant signals.size == done and are_outputs(signals, stages, examples)
+
+    proof indexes.whole_rows(examples, stage.patches.input_size())
     outputs = forward.outputs(stage, weights, signals.last() else batch.inputs)
+    prove outputs.size == examples * stage.output_size()
     signals.push(outputs)
   }
 
-  last_outputs = signals.pop() else panic("a network has at least one stage")
+  last_outputs = signals.pop() else never
   last_activation = stages[stages.size - 1].activation
   var deltas = gradients.zeros(last_outputs.size)
+  proof indexes.whole_rows(stages[stages.size - 1].output_size(), examples)
+  prove last_outputs.size / examples == stages[stages.size - 1].output_size()
+  prove loss.are_for(batch.targets, last_outputs.size)
   batch_loss = loss.measure(last_outputs, batch.targets, (at, slope) => {
     scaled = F32(slope * F64(scale.value()))
     deltas[at] = delta(last_activation, last_outputs[at], scaled)
@@ -40,13 +58,27 @@ pub fn loss_and_gradients(
 
   var stored = gradients.zeros(weights.size)
   for depth in reverse 1..stages.size {
-    inputs = signals.pop() else panic("each stage left its outputs")
+    invariant signals.size == depth - 1 and are_outputs(signals, stages, examples)
+    invariant deltas.size == examples * stages[depth - 1].output_size()
+
+    inputs = signals.pop() else never
+    proof indexes.whole_rows(examples, stages[depth].patches.input_size())
     store_weight_gradients(stages[depth], inputs, deltas, edit stored)
     deltas = earlier_deltas(stages[depth], weights, deltas, inputs, stages[depth - 1].activation)
   }
 
   store_weight_gradients(stages[0], batch.inputs, deltas, edit stored)
   (batch_loss, stored)
+}
+
+spec fn are_outputs(signals: [List<F32>], stages: [Stage], examples: Int) -> Bool {
+  signals.size <= stages.size
+    and every i, outputs in signals { outputs.size == examples * stages[i].output_size() }
+}
+
+// Whether a stage has these inputs and deltas for the same number of examples.
+spec fn are_for(stage: Stage, inputs: [F32], deltas: [F16]) -> Bool {
+  deltas.size == inputs.size / stage.patches.input_size() * stage.output_size()
 }
 
 // Carries the gradient of an output back through the activation that gave it.
@@ -66,6 +98,10 @@ simd fn store_deltas(activation: Activation, outputs: [F32], sums: [F32], edit d
 
 // Each gradient is summed over the whole batch before it's rounded, so it's rounded only once.
 fn store_weight_gradients(stage: Stage, inputs: [F32], deltas: [F16], edit stored: [F16]) {
+  proved require are_for(stage, inputs, deltas), stage.end_weight() <= stored.size
+
+  claim never panics
+
   (patches, filters) = (stage.patches, stage.filters)
   product.multiply(
     Sizes { rows: patches.patch_size() + 1, depth: deltas.size / filters, columns: filters },
@@ -155,6 +191,10 @@ fn phase_patches(stage: Stage, down: Phase, across: Phase) -> Patches {
   prove horizontal.taps * filters <= Size.max_items(),
     horizontal.outputs * filters <= Size.max_items()
   prove vertical.taps <= Size.max_items(), vertical.outputs <= Size.max_items()
+  spec reach = horizontal.outputs + horizontal.taps
+  proof product_grows(across.axis.outputs - 1, filters, reach, filters)
+  proof product_grows(across.axis.padding.abs(), filters, reach, filters)
+  prove reach * filters <= 2 * Size.max_items()
   prove down.axis.is_in_range(1), across.axis.is_in_range(filters)
   Patches(down.axis, across.axis, stage.filters)
 }
@@ -167,14 +207,24 @@ fn earlier_deltas(
   inputs: [F32],
   activation: Activation,
 ) -> List<F16> {
+  proved require are_for(stage, inputs, deltas), stage.end_weight() <= all_weights.size
+
+  claim never panics
+  claim result.size == inputs.size
+
   Patches { vertical, horizontal, channels } = stage.patches
   weights = all_weights[stage.first_weight..stage.end_weight()]
   examples = inputs.size / stage.patches.input_size()
 
+  prove examples * vertical.inputs * horizontal.inputs * channels <= inputs.size
+  prove examples * vertical.inputs * horizontal.inputs <= inputs.size
   var earlier = gradients.zeros(inputs.size)
   for down in phases(vertical) {
     for across in phases(horizontal) {
       patches = phase_patches(stage, down, across)
+      prove patches.positions() * channels <= stage.patches.input_size()
+      prove examples * patches.positions() * channels <= inputs.size
+      prove deltas.size / patches.input_size() == examples
       product.multiply(
         Sizes {
           rows: examples * patches.positions(),
@@ -200,10 +250,14 @@ fn earlier_deltas(
           edit piece,
         ),
         (row, from, sums) => {
-          (example, position) = (row / patches.positions(), row % patches.positions())
-          y = down.first_input + position / across.axis.outputs * vertical.stride
-          x = across.first_input + position % across.axis.outputs * horizontal.stride
-          at = ((example * vertical.inputs + y) * horizontal.inputs + x) * channels + from
+          place = input_place(stage, down, across, examples, row)
+          proof indexes.joined(
+            place,
+            examples * vertical.inputs * horizontal.inputs,
+            from,
+            channels,
+          )
+          at = place * channels + from
           store_deltas(
             activation,
             inputs[at..at + sums.size],
@@ -218,6 +272,44 @@ fn earlier_deltas(
   earlier
 }
 
+// Returns the input position that a row of a phase's patches is for, counting through all examples.
+inline fn input_place(stage: Stage, down: Phase, across: Phase, examples: Size, row: Int) -> Int {
+  spec height = stage.patches.vertical.inputs
+  spec width = stage.patches.horizontal.inputs
+
+  proved require down.lies_in(stage.patches.vertical), across.lies_in(stage.patches.horizontal)
+  proved require 0 <= row < examples * (down.axis.outputs * across.axis.outputs)
+  proved require examples * height * width <= Size.max_items()
+
+  claim never panics
+  claim 0 <= result < examples * height * width
+
+  (vertical, horizontal) = (stage.patches.vertical, stage.patches.horizontal)
+  proof product_grows(down.axis.outputs, across.axis.outputs, height, width)
+  prove height * width <= Size.max_items()
+  positions = down.axis.outputs * across.axis.outputs
+  proof indexes.split(row, examples, positions)
+  (example, position) = (row / positions, row % positions)
+  proof indexes.split(position, down.axis.outputs, across.axis.outputs)
+  proof product_grows(
+    position / across.axis.outputs,
+    vertical.stride,
+    down.axis.outputs - 1,
+    vertical.stride,
+  )
+  proof product_grows(
+    position % across.axis.outputs,
+    horizontal.stride,
+    across.axis.outputs - 1,
+    horizontal.stride,
+  )
+  y = down.first_input + position / across.axis.outputs * vertical.stride
+  x = across.first_input + position % across.axis.outputs * horizontal.stride
+  proof indexes.joined(example, examples, y, height)
+  proof indexes.joined(example * height + y, examples * height, x, width)
+  (example * vertical.inputs + y) * horizontal.inputs + x
+}
+
 // Fills `piece` from one input channel's weights, in the order of a phase's patches: by tap, and
 // then by filter.
 fn read_taps(
@@ -229,11 +321,27 @@ fn read_taps(
   from: Int,
   edit piece: [F32],
 ) {
+  proved require down.lies_in(stage.patches.vertical), across.lies_in(stage.patches.horizontal)
+  proved require weights.size == stage.weight_count(), 0 <= channel < stage.patches.channels
+  proved require 0 <= from, from + piece.size <= down.axis.taps * across.axis.taps * stage.filters
+
+  claim never panics
+
   Patches { vertical, horizontal, channels } = stage.patches
   var tap = from / stage.filters, skipped = from % stage.filters, done = 0
   while done < piece.size {
+    invariant 0 <= done <= piece.size and 0 <= skipped < stage.filters and tap >= 0
+    invariant done == piece.size or from + done == tap * stage.filters + skipped
+
+    prove tap < down.axis.taps * across.axis.taps
+    prove across.axis.taps >= 1, tap / across.axis.taps < down.axis.taps
     kernel_y = down.last_tap - tap / across.axis.taps * vertical.stride
     kernel_x = across.last_tap - tap % across.axis.taps * horizontal.stride
+    prove 0 <= kernel_y < vertical.taps, 0 <= kernel_x < horizontal.taps
+    prove 0 <= kernel_y * horizontal.taps + kernel_x < vertical.taps * horizontal.taps
+    prove 0
+      <= (kernel_y * horizontal.taps + kernel_x) * channels + channel
+      < stage.patches.patch_size()
     row = weights.chunk((kernel_y * horizontal.taps + kernel_x) * channels + channel, stage.filters)
     count = min(stage.filters - skipped, piece.size - done)
     piece[done..done + count].copy_from(row[skipped..skipped + count])

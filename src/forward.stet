@@ -5,6 +5,14 @@ import ./stage { Stage }
 
 // Returns a stage's outputs for whole examples, given the weights of the whole network.
 pub fn outputs(stage: Stage, all_weights: [F32], inputs: [F32]) -> List<F32> {
+  spec examples = inputs.size / stage.patches.input_size()
+
+  proved require stage.end_weight() <= all_weights.size
+  proved require examples * stage.output_size() <= Size.max_items()
+
+  claim never panics
+  claim result.size == examples * stage.output_size()
+
   (patches, filters) = (stage.patches, stage.filters)
   weights = all_weights[stage.first_weight..stage.end_weight()]
   rows = inputs.size / patches.input_size() * patches.positions()

@@ -1,20 +1,38 @@
 // Measures how far a batch's outputs are from its targets.
 import ./batch { Targets }
+import ./indexes
 
 // Returns the loss, and calls `slope(at, value)` with its derivative for each of the outputs. It
 // works in F64s, so that finite outputs always give finite answers, and small derivatives are still
 // there to be scaled up.
 pub fn measure(outputs: [F32], targets: Targets, slope: fn(Int, F64)) -> F64 {
+  proved require are_for(targets, outputs.size)
+
   match targets {
     :classes(classes) => cross_entropy(outputs, classes, slope)
     :values(values) => squared_error(outputs, values, slope)
   }
 }
 
+// Whether the targets are for this many outputs in all.
+pub spec fn are_for(targets: Targets, outputs: Int) -> Bool {
+  match targets {
+    :classes(classes) => are_classes_for(classes, outputs)
+    :values(values) => values.size == outputs
+  }
+}
+
+spec fn are_classes_for(classes: [Int], outputs: Int) -> Bool {
+  classes.size >= 1 and every class in classes { 0 <= class < outputs / classes.size }
+}
+
 fn cross_entropy(outputs: [F32], classes: [Int], slope: fn(Int, F64)) -> F64 {
+  proved require are_classes_for(classes, outputs.size)
+
   (class_count, examples) = (outputs.size / classes.size, F64(classes.size))
   var loss = 0.0, odds = List.filled(class_count, 0.0)
   for example, class in classes {
+    proof indexes.joined(example, classes.size, class, class_count)
     scores = outputs.chunk(example, class_count)
 
     // Taking off the best score changes no probability, and keeps `exp` from overflowing.
@@ -35,6 +53,8 @@ fn cross_entropy(outputs: [F32], classes: [Int], slope: fn(Int, F64)) -> F64 {
 }
 
 fn squared_error(outputs: [F32], values: [F32], slope: fn(Int, F64)) -> F64 {
+  proved require values.size == outputs.size
+
   count = F64(outputs.size)
   var loss = 0.0
   for at, output in outputs {

@@ -4,6 +4,7 @@ import random
 import ./batch { BadInputs, Form }
 import ./forward
 import ./gradients
+import ./indexes
 import ./layer { Layer, Shape }
 import ./optimizer { Moments, Optimizer, Values }
 import ./scale { Scale }
@@ -119,11 +120,20 @@ pub fn Network.set_weights(edit self, weights: [F32]) fails BadWeights {
 
 // Returns the last layer's outputs for each example in turn.
 pub fn Network.predict(self, inputs: [F32]) -> List<F32> fails BadInputs {
+  claim never panics
   claim succeeds == batch.are_examples(inputs, @form())
+  claim if succeeds { result.size == inputs.size / @input_size() * @output_size() }
 
-  _ = batch.count_examples(inputs, @form())
+  examples = batch.count_examples(inputs, @form())
+  prove have_room(@stages, examples)
   var outputs = forward.outputs(@stages[0], @weights, inputs)
-  for stage in @stages[1..] { outputs = forward.outputs(stage, @weights, outputs) }
+  for depth in 1..@stages.size {
+    invariant outputs.size == examples * @stages[depth - 1].output_size()
+
+    proof indexes.whole_rows(examples, @stages[depth].patches.input_size())
+    outputs = forward.outputs(@stages[depth], @weights, outputs)
+  }
+
   outputs
 }
 

@@ -1,5 +1,9 @@
 // The part of its input that a convolution sees from each position, which is called a patch.
 
+must only panic explicitly
+
+import ./indexes
+
 // One axis of a convolution. Through tap `t` of the kernel, output `o` sees the input at
 // `o * stride + t - padding`, or a zero if there's no such input.
 pub data Axis { inputs: Size, outputs: Size, taps: Size, stride: Size, padding: Int }
@@ -61,18 +65,36 @@ pub fn Patches.read_piece<T>(
   from: Int,
   edit piece: [F32],
 ) {
+  proved require 0 <= row < examples.size / @input_size() * @positions()
+  proved require 0 <= from, from + piece.size <= @patch_size() + 1, @patch_size() >= 1
+
   (down, across) = (@vertical, @horizontal)
   (example, position) = (row / @positions(), row % @positions())
+  proof {
+    indexes.split(row, examples.size / @input_size(), @positions())
+    indexes.split(position, down.outputs, across.outputs)
+    product_grows(position / across.outputs, down.stride, down.outputs - 1, down.stride)
+    product_grows(position % across.outputs, across.stride, across.outputs - 1, across.stride)
+    product_grows(
+      position % across.outputs * across.stride,
+      @channels,
+      (across.outputs - 1) * across.stride,
+      @channels,
+    )
+  }
+
   top = position / across.outputs * down.stride - down.padding
   left = (position % across.outputs * across.stride - across.padding) * @channels
 
   // Each row of the kernel covers one run of numbers, in one line of the input.
-  (run_size, line_size) = (across.taps * @channels, across.inputs * @channels)
+  run_size = across.taps * @channels
   var tap = from / run_size, skipped = from % run_size, done = 0
   while done < piece.size and tap < down.taps {
+    invariant 0 <= skipped < run_size and 0 <= done <= piece.size and tap >= 0
+
     count = min(run_size - skipped, piece.size - done)
     if 0 <= top + tap < down.inputs {
-      line = examples.chunk(example * down.inputs + top + tap, line_size)
+      line = @line_of(examples, example, top + tap)
       read_padded(line, convert, left + skipped, edit piece[done..done + count])
     } else {
       piece[done..done + count].fill(0.0)
@@ -86,8 +108,30 @@ pub fn Patches.read_piece<T>(
   if done < piece.size { piece[done] = 1.0 }
 }
 
+// Returns line `y` of an example's input.
+inline fn Patches.line_of<T>(self, examples: [T], example: Int, y: Int) -> [T] {
+  spec count = examples.size / @input_size()
+
+  proved require 0 <= example < count, 0 <= y < @vertical.inputs
+
+  claim never panics
+
+  proof indexes.joined(example, count, y, @vertical.inputs)
+  prove 1 <= @horizontal.inputs * @channels <= @input_size()
+  prove count * @vertical.inputs * (@horizontal.inputs * @channels) <= examples.size
+  proof indexes.joined(
+    example * @vertical.inputs + y,
+    count * @vertical.inputs,
+    0,
+    @horizontal.inputs * @channels,
+  )
+  examples.chunk(example * @vertical.inputs + y, @horizontal.inputs * @channels)
+}
+
 // Fills `run` from `line[start..]`, with zeros wherever that's outside the line.
 fn read_padded<T>(line: [T], convert: fn([T], edit [F32]), start: Int, edit run: [F32]) {
+  proved require start.abs() <= 4 * max_offset
+
   (first, end) = (max(start, 0), min(start + run.size, line.size))
   if end - first < run.size { run.fill(0.0) }
   if first < end {

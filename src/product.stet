@@ -7,6 +7,8 @@
 // Each item of a product is one chain of fused multiply-adds, from zero and in order. So the result
 // doesn't depend on the size of the blocks, on the processor or on the number of cores.
 
+must only panic explicitly
+
 // A workspace's three blocks take 108 KB, which fits in the cache of a small board.
 const block_size = 96
 
@@ -45,6 +47,8 @@ pub fn multiply(
   read_right: pure fn(Int, Int, edit [F32]),
   write: fn(Int, Int, [F32]),
 ) {
+  require sizes.columns >= 1, sizes.rows * sizes.columns <= Size.max_items()
+
   blocks = sizes.rows.ceil_div(block_size) * sizes.columns.ceil_div(block_size)
   is_worth_sharing = sizes.depth >= min_shared_work / (block_size * extent(0, sizes.columns))
   wave_size = if is_worth_sharing { max_wave_size } else { 1 }
@@ -72,23 +76,33 @@ pub fn multiply(
 }
 
 // Where a block is in the product.
-data Place { row: Int, rows: Extent, column: Int, columns: Extent }
+data Place { row: Size, rows: Extent, column: Size, columns: Extent }
 
 fn place_of(block: Int, sizes: Sizes) -> Place {
+  proved require 0 <= block < sizes.rows.ceil_div(block_size) * sizes.columns.ceil_div(block_size)
+
+  claim 0 <= result.row and result.row + result.rows <= sizes.rows
+  claim 0 <= result.column and result.column + result.columns <= sizes.columns
+  claim result.rows >= 1 and result.columns >= 1
+
   across = sizes.columns.ceil_div(block_size)
   (row, column) = (block / across * block_size, block % across * block_size)
   Place { row, rows: extent(row, sizes.rows), column, columns: extent(column, sizes.columns) }
 }
 
-fn extent(start: Int, end: Int) -> Extent { min(end - start, block_size) }
+fn extent(start: Int, end: Size) -> Extent {
+  proved require 0 <= start <= end
+
+  min(end - start, block_size)
+}
 
 fn load(
   edit block: Block,
   layout: Layout,
   read_piece: pure fn(Int, Int, edit [F32]),
-  row: Int,
+  row: Size,
   rows: Extent,
-  column: Int,
+  column: Size,
   columns: Extent,
 ) {
   match layout {
