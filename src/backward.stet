@@ -4,9 +4,9 @@
 // A stage's `deltas` are the scaled gradients of its sums, before the activation. Each of them is
 // added into a bias's gradient, so one that overflows always shows in the weights' gradients.
 import half { F16 }
-import ./batch { Batch }
+import ./batch { Batch, Targets }
 import ./forward
-import ./gradients
+import ./gradients { are_finite }
 import ./indexes
 import ./layer { Activation }
 import ./loss
@@ -34,6 +34,9 @@ pub fn loss_and_gradients(
   claim never panics
   claim result.1.size == weights.size
 
+  // An overflow anywhere between the loss and the first layer shows in the weights' gradients.
+  claim if are_finite(result.1) { no_delta_overflowed() }
+
   // Each stage's outputs are dropped as soon as the backward pass is done with them.
   var signals = List<List<F32>>()
   for done, stage in stages {
@@ -46,29 +49,35 @@ pub fn loss_and_gradients(
   }
 
   last_outputs = signals.pop() else never
-  last_activation = stages[stages.size - 1].activation
-  var deltas = gradients.zeros(last_outputs.size)
-  proof indexes.whole_rows(stages[stages.size - 1].output_size(), examples)
-  prove last_outputs.size / examples == stages[stages.size - 1].output_size()
+  last = stages[stages.size - 1]
+  proof indexes.whole_rows(last.output_size(), examples)
+  prove last_outputs.size / examples == last.output_size()
   prove loss.are_for(batch.targets, last_outputs.size)
-  batch_loss = loss.measure(last_outputs, batch.targets, (at, slope) => {
-    scaled = F32(slope * F64(scale.value()))
-    deltas[at] = delta(last_activation, last_outputs[at], scaled)
-  })
+  (batch_loss, last_deltas) = loss_and_deltas(last.activation, last_outputs, batch.targets, scale)
 
-  var stored = gradients.zeros(weights.size)
+  var deltas = last_deltas, stored = gradients.zeros(weights.size)
   for depth in reverse 1..stages.size {
     invariant signals.size == depth - 1 and are_outputs(signals, stages, examples)
     invariant deltas.size == examples * stages[depth - 1].output_size()
+    invariant if are_finite(deltas) and are_finite(stored[stages[depth - 1].end_weight()..]) {
+      no_delta_overflowed()
+    }
 
+    stage = stages[depth]
     inputs = signals.pop() else never
-    proof indexes.whole_rows(examples, stages[depth].patches.input_size())
-    store_weight_gradients(stages[depth], inputs, deltas, edit stored)
-    deltas = earlier_deltas(stages[depth], weights, deltas, inputs, stages[depth - 1].activation)
+    proof indexes.whole_rows(examples, stage.patches.input_size())
+    store_gradients(stage, inputs, deltas, edit stored)
+    deltas = earlier_deltas(stage, weights, deltas, inputs, stages[depth - 1].activation)
   }
 
-  store_weight_gradients(stages[0], batch.inputs, deltas, edit stored)
+  store_gradients(stages[0], batch.inputs, deltas, edit stored)
   (batch_loss, stored)
+}
+
+// These two functions make all the deltas.
+spec fn no_delta_overflowed() -> Bool {
+  (every loss_and_deltas returned last { are_finite(last.1) })
+    and every earlier_deltas returned earlier { are_finite(earlier) }
 }
 
 spec fn are_outputs(signals: [List<F32>], stages: [Stage], examples: Int) -> Bool {
@@ -79,6 +88,26 @@ spec fn are_outputs(signals: [List<F32>], stages: [Stage], examples: Int) -> Boo
 // Whether a stage has these inputs and deltas for the same number of examples.
 spec fn are_for(stage: Stage, inputs: [F32], deltas: [F16]) -> Bool {
   deltas.size == inputs.size / stage.patches.input_size() * stage.output_size()
+}
+
+// Returns the loss, and the deltas of the last stage, whose `activation` gave these `outputs`.
+fn loss_and_deltas(
+  activation: Activation,
+  outputs: [F32],
+  targets: Targets,
+  scale: Scale,
+) -> (F64, List<F16>) {
+  proved require loss.are_for(targets, outputs.size)
+
+  claim never panics
+  claim result.1.size == outputs.size
+
+  var deltas = gradients.zeros(outputs.size)
+  batch_loss = loss.measure(outputs, targets, (at, slope) => {
+    deltas[at] = delta(activation, outputs[at], F32(slope * F64(scale.value())))
+  })
+
+  (batch_loss, deltas)
 }
 
 // Carries the gradient of an output back through the activation that gave it.
@@ -97,14 +126,34 @@ simd fn store_deltas(activation: Activation, outputs: [F32], sums: [F32], edit d
 }
 
 // Each gradient is summed over the whole batch before it's rounded, so it's rounded only once.
-fn store_weight_gradients(stage: Stage, inputs: [F32], deltas: [F16], edit stored: [F16]) {
+fn store_gradients(stage: Stage, inputs: [F32], deltas: [F16], edit stored: [F16]) {
   proved require are_for(stage, inputs, deltas), stage.end_weight() <= stored.size
+
+  claim never panics
+
+  // It hides no overflow, whether that's in its deltas or in a later stage's gradients.
+  claim if are_finite(stored[stage.first_weight..]) {
+    are_finite(deltas) and are_finite((old stored)[stage.end_weight()..])
+  }
+
+  first_bias = stage.end_weight() - stage.filters
+  store_kernel_gradients(stage, inputs, deltas, edit stored[stage.first_weight..first_bias])
+  proof indexes.whole_rows(
+    inputs.size / stage.patches.input_size() * stage.patches.positions(),
+    stage.filters,
+  )
+  gradients.sum_columns(deltas, edit stored[first_bias..stage.end_weight()])
+}
+
+fn store_kernel_gradients(stage: Stage, inputs: [F32], deltas: [F16], edit stored: [F16]) {
+  proved require are_for(stage, inputs, deltas),
+    stored.size == stage.patches.patch_size() * stage.filters
 
   claim never panics
 
   (patches, filters) = (stage.patches, stage.filters)
   product.multiply(
-    Sizes { rows: patches.patch_size() + 1, depth: deltas.size / filters, columns: filters },
+    Sizes { rows: patches.patch_size(), depth: deltas.size / filters, columns: filters },
     :transposed,
     (row, from, edit piece) => patches.read_piece(inputs, forward.copy_run, row, from, edit piece),
     :by_rows,
@@ -112,7 +161,7 @@ fn store_weight_gradients(stage: Stage, inputs: [F32], deltas: [F16], edit store
       gradients.widen(deltas.chunk(row, filters)[from..from + piece.size], edit piece)
     },
     (row, from, sums) => {
-      at = stage.first_weight + row * filters + from
+      at = row * filters + from
       gradients.narrow(sums, edit stored[at..at + sums.size])
     },
   )
