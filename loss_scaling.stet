@@ -4,6 +4,9 @@
 
 pub module
 
+// A panic would lose a long run, so every index, size and sum in the package has to be proved.
+must only panic explicitly
+
 import ./src/batch
 import ./src/layer
 import ./src/network

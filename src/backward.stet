@@ -119,9 +119,18 @@ inline fn delta(activation: Activation, output: F32, gradient: F32) -> F16 {
   })
 }
 
-simd fn store_deltas(activation: Activation, outputs: [F32], sums: [F32], edit deltas: [F16]) {
-  require outputs.size == sums.size, deltas.size == sums.size
+// `sums` are the gradients of the outputs that start at `at`.
+simd fn store_deltas(
+  activation: Activation,
+  all_outputs: [F32],
+  sums: [F32],
+  edit all_deltas: [F16],
+  at: Int,
+) {
+  proved require all_deltas.size == all_outputs.size, 0 <= at <= all_outputs.size - sums.size
 
+  outputs = all_outputs[at..at + sums.size]
+  edit deltas = all_deltas[at..at + sums.size]
   for i in 0..sums.size { deltas[i] = delta(activation, outputs[i], sums[i]) }
 }
 
@@ -160,11 +169,14 @@ fn store_kernel_gradients(stage: Stage, inputs: [F32], deltas: [F16], edit store
     (row, from, edit piece) => {
       gradients.widen(deltas.chunk(row, filters)[from..from + piece.size], edit piece)
     },
-    (row, from, sums) => {
-      at = row * filters + from
-      gradients.narrow(sums, edit stored[at..at + sums.size])
-    },
+    (row, from, sums) => store_piece(sums, edit stored, row * filters + from),
   )
+}
+
+fn store_piece(sums: [F32], edit stored: [F16], at: Int) {
+  proved require 0 <= at <= stored.size - sums.size
+
+  gradients.narrow(sums, edit stored[at..at + sums.size])
 }
 
 // With a stride, only some taps of the kernel ever reach a given input. The inputs along an axis
@@ -266,7 +278,6 @@ fn earlier_deltas(
   examples = inputs.size / stage.patches.input_size()
 
   prove examples * vertical.inputs * horizontal.inputs * channels <= inputs.size
-  prove examples * vertical.inputs * horizontal.inputs <= inputs.size
   var earlier = gradients.zeros(inputs.size)
   for down in phases(vertical) {
     for across in phases(horizontal) {
@@ -299,20 +310,8 @@ fn earlier_deltas(
           edit piece,
         ),
         (row, from, sums) => {
-          place = input_place(stage, down, across, examples, row)
-          proof indexes.joined(
-            place,
-            examples * vertical.inputs * horizontal.inputs,
-            from,
-            channels,
-          )
-          at = place * channels + from
-          store_deltas(
-            activation,
-            inputs[at..at + sums.size],
-            sums,
-            edit earlier[at..at + sums.size],
-          )
+          at = input_index(stage, down, across, examples, row, from)
+          store_deltas(activation, inputs, sums, edit earlier, at)
         },
       )
     }
@@ -321,17 +320,25 @@ fn earlier_deltas(
   earlier
 }
 
-// Returns the input position that a row of a phase's patches is for, counting through all examples.
-inline fn input_place(stage: Stage, down: Phase, across: Phase, examples: Size, row: Int) -> Int {
+// Returns where a channel is among all the inputs, at the position that a phase's row is for.
+fn input_index(
+  stage: Stage,
+  down: Phase,
+  across: Phase,
+  examples: Size,
+  row: Int,
+  channel: Int,
+) -> Int {
   spec height = stage.patches.vertical.inputs
   spec width = stage.patches.horizontal.inputs
+  spec channels = stage.patches.channels
 
   proved require down.lies_in(stage.patches.vertical), across.lies_in(stage.patches.horizontal)
   proved require 0 <= row < examples * (down.axis.outputs * across.axis.outputs)
-  proved require examples * height * width <= Size.max_items()
+  proved require 0 <= channel < channels, examples * height * width * channels <= Size.max_items()
 
   claim never panics
-  claim 0 <= result < examples * height * width
+  claim 0 <= result and result - channel + channels <= examples * height * width * channels
 
   (vertical, horizontal) = (stage.patches.vertical, stage.patches.horizontal)
   proof product_grows(down.axis.outputs, across.axis.outputs, height, width)
@@ -356,7 +363,14 @@ inline fn input_place(stage: Stage, down: Phase, across: Phase, examples: Size, 
   x = across.first_input + position % across.axis.outputs * horizontal.stride
   proof indexes.joined(example, examples, y, height)
   proof indexes.joined(example * height + y, examples * height, x, width)
-  (example * vertical.inputs + y) * horizontal.inputs + x
+  proof indexes.joined(
+    (example * height + y) * width + x,
+    examples * height * width,
+    channel,
+    channels,
+  )
+  prove examples * height <= examples * height * width <= Size.max_items()
+  ((example * vertical.inputs + y) * horizontal.inputs + x) * stage.patches.channels + channel
 }
 
 // Fills `piece` from one input channel's weights, in the order of a phase's patches: by tap, and

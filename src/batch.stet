@@ -1,8 +1,6 @@
 // The examples that a caller supplies. They're checked before they're used, because a NaN in the
 // data would otherwise pass for an overflow, and halve the scale.
 
-must only panic explicitly
-
 pub type BadInputs =
   | partial_example(size: Int, example_size: Int)
   | not_finite(at: Int)

@@ -35,7 +35,11 @@ pub fn outputs(stage: Stage, all_weights: [F32], inputs: [F32]) -> List<F32> {
   results
 }
 
-pub fn copy_run(from: [F32], edit to: [F32]) { to.copy_from(from) }
+pub fn copy_run(from: [F32], edit to: [F32]) {
+  require from.size == to.size
+
+  to.copy_from(from)
+}
 
 simd fn activate(activation: Activation, sums: [F32], edit results: [F32]) {
   require results.size == sums.size

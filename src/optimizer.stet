@@ -99,6 +99,7 @@ internal fn Optimizer.update(
   proved require gradients.are_finite(stored)
   proved require stored.size == weights.size, @fits(moments, weights.size)
 
+  claim never panics
   claim @fits(moments, weights.size)
   claim @has_updated(before, Values.of(weights, moments), stored, scale, step)
 

@@ -1,7 +1,5 @@
 // The part of its input that a convolution sees from each position, which is called a patch.
 
-must only panic explicitly
-
 import ./indexes
 
 // One axis of a convolution. Through tap `t` of the kernel, output `o` sees the input at

@@ -7,8 +7,6 @@
 // Each item of a product is one chain of fused multiply-adds, from zero and in order. So the result
 // doesn't depend on the size of the blocks, on the processor or on the number of cores.
 
-must only panic explicitly
-
 // A workspace's three blocks take 108 KB, which fits in the cache of a small board.
 const block_size = 96
 

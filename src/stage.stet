@@ -4,8 +4,6 @@
 // are a matrix with a column for each filter, a row for each number of a patch, and a last row for
 // the biases.
 
-must only panic explicitly
-
 import ./layer { Activation, Layer, Shape, Window }
 import ./patches { Axis, Patches }
 

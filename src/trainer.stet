@@ -147,6 +147,8 @@ pub fn Trainer.step(edit self, batch: Batch) -> StepReport fails BadBatch {
 
 // The first half of `step`, for a caller that wants to see the gradients.
 pub fn Trainer.begin_step(self, batch: Batch) -> PendingStep fails BadBatch {
+  claim never panics
+  claim terminates
   claim succeeds == batch.fits(@network.form())
   claim if succeeds {
     @is_source_of(result) and result.gradients == @gradients_for(batch)
