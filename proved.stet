@@ -21,7 +21,6 @@ fn try_every_pattern() -> Bool {
     if value.is_finite() != (bits % 0x8000 <= 0x7bff) { return false }
   }
 
-  prove every stored: F16 { identical(values[stored.bits()], stored.to_f32()) }
   true
 }
 

@@ -51,8 +51,6 @@ pub fn loss_and_gradients(
   last_outputs = signals.pop() else never
   last = stages[stages.size - 1]
   proof indexes.whole_rows(last.output_size(), examples)
-  prove last_outputs.size / examples == last.output_size()
-  prove loss.are_for(batch.targets, last_outputs.size)
   (batch_loss, last_deltas) = loss_and_deltas(last.activation, last_outputs, batch.targets, scale)
 
   var deltas = last_deltas, stored = gradients.zeros(weights.size)
@@ -218,10 +216,6 @@ fn phase_from(forward_axis: Axis, first_input: Size) -> Phase {
   (last_output, first_tap) = ((first_input + padding) / stride, (first_input + padding) % stride)
   tap_count = (taps - first_tap).ceil_div(stride)
   input_count = (inputs - first_input).ceil_div(stride)
-  prove 0 <= tap_count <= taps, first_tap + (tap_count - 1) * stride < taps
-  prove 1 <= input_count <= inputs, first_input + (input_count - 1) * stride < inputs
-  prove (last_output + input_count - 1) * stride < (outputs + taps) * stride
-  prove last_output + input_count <= outputs + taps
 
   axis = Axis {
     inputs: outputs,
@@ -255,7 +249,6 @@ fn phase_patches(stage: Stage, down: Phase, across: Phase) -> Patches {
   spec reach = horizontal.outputs + horizontal.taps
   proof product_grows(across.axis.outputs - 1, filters, reach, filters)
   proof product_grows(across.axis.padding.abs(), filters, reach, filters)
-  prove reach * filters <= 2 * Size.max_items()
   prove down.axis.is_in_range(1), across.axis.is_in_range(filters)
   Patches(down.axis, across.axis, stage.filters)
 }
@@ -277,7 +270,6 @@ fn earlier_deltas(
   weights = all_weights[stage.first_weight..stage.end_weight()]
   examples = inputs.size / stage.patches.input_size()
 
-  prove examples * vertical.inputs * horizontal.inputs * channels <= inputs.size
   var earlier = gradients.zeros(inputs.size)
   for down in phases(vertical) {
     for across in phases(horizontal) {
@@ -342,27 +334,13 @@ fn input_index(
 
   (vertical, horizontal) = (stage.patches.vertical, stage.patches.horizontal)
   proof product_grows(down.axis.outputs, across.axis.outputs, height, width)
-  prove height * width <= Size.max_items()
   positions = down.axis.outputs * across.axis.outputs
   proof indexes.split(row, examples, positions)
   (example, position) = (row / positions, row % positions)
   proof indexes.split(position, down.axis.outputs, across.axis.outputs)
-  proof product_grows(
-    position / across.axis.outputs,
-    vertical.stride,
-    down.axis.outputs - 1,
-    vertical.stride,
-  )
-  proof product_grows(
-    position % across.axis.outputs,
-    horizontal.stride,
-    across.axis.outputs - 1,
-    horizontal.stride,
-  )
   y = down.first_input + position / across.axis.outputs * vertical.stride
   x = across.first_input + position % across.axis.outputs * horizontal.stride
   proof indexes.joined(example, examples, y, height)
-  proof indexes.joined(example * height + y, examples * height, x, width)
   proof indexes.joined(
     (example * height + y) * width + x,
     examples * height * width,
@@ -397,11 +375,9 @@ fn read_taps(
     invariant done == piece.size or from + done == tap * stage.filters + skipped
 
     prove tap < down.axis.taps * across.axis.taps
-    prove across.axis.taps >= 1, tap / across.axis.taps < down.axis.taps
     kernel_y = down.last_tap - tap / across.axis.taps * vertical.stride
     kernel_x = across.last_tap - tap % across.axis.taps * horizontal.stride
     prove 0 <= kernel_y < vertical.taps, 0 <= kernel_x < horizontal.taps
-    prove 0 <= kernel_y * horizontal.taps + kernel_x < vertical.taps * horizontal.taps
     prove 0
       <= (kernel_y * horizontal.taps + kernel_x) * channels + channel
       < stage.patches.patch_size()

@@ -66,6 +66,7 @@ inline fn add_row(row: [F16], edit sums: [F32]) {
 proof fn adding_keeps_overflow(sum: F32, stored: F16) {
   claim if (sum + stored.to_f32()).is_finite() { sum.is_finite() and is_finite(stored) }
 
+  // These two ranges are all the patterns that count as an overflow.
   if 0x7c00 <= stored.bits() <= 0x7fff { positive_overflow(stored.bits()) }
   if 0xfc00 <= stored.bits() { negative_overflow(stored.bits()) }
 }

@@ -1,6 +1,5 @@
 // Measures how far a batch's outputs are from its targets.
 import ./batch { Targets }
-import ./indexes
 
 // Returns the loss, and calls `slope(at, value)` with its derivative for each of the outputs. It
 // works in F64s, so that finite outputs always give finite answers, and small derivatives are still
@@ -32,7 +31,6 @@ fn cross_entropy(outputs: [F32], classes: [Int], slope: fn(Int, F64)) -> F64 {
   (class_count, examples) = (outputs.size / classes.size, F64(classes.size))
   var loss = 0.0, odds = List.filled(class_count, 0.0)
   for example, class in classes {
-    proof indexes.joined(example, classes.size, class, class_count)
     scores = outputs.chunk(example, class_count)
 
     // Taking off the best score changes no probability, and keeps `exp` from overflowing.

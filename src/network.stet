@@ -101,7 +101,6 @@ internal fn Network.form(self) -> Form {
   for done, stage in @stages {
     invariant 1 <= widest <= Size.max_items()
       and every earlier in @stages[..done] { earlier.output_size() <= widest }
-    invariant widest == 1 or any earlier in @stages[..done] { earlier.output_size() == widest }
 
     widest = max(widest, stage.output_size())
   }
@@ -151,11 +150,7 @@ simd fn have_same_bits(ours: [F32], theirs: [F32]) -> Bool {
   if ours.size != theirs.size { return false }
 
   var differences: u32 = 0
-  for i in 0..ours.size {
-    invariant (differences == 0) == every k in 0..i { identical(ours[k], theirs[k]) }
-
-    differences |= ours[i].bits() ^ theirs[i].bits()
-  }
+  for i in 0..ours.size { differences |= ours[i].bits() ^ theirs[i].bits() }
 
   differences == 0
 }

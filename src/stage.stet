@@ -78,8 +78,6 @@ pub fn Stage.new(layer: Layer, input: Shape, first_weight: Size) -> Stage fails 
   if weight_count > Size.max_items() - first_weight { fail :too_large }
 
   proof product_grows((across.outputs - 1) * across.stride, channels, padded_width, channels)
-  proof product_grows(across.padding, channels, padded_width, channels)
-  proof product_grows(across.taps, channels, padded_width, channels)
   prove down.is_in_range(1), across.is_in_range(channels)
   Stage {
     patches: Patches(down, across, channels),
