@@ -43,7 +43,8 @@ pub fn train<E>(
 
   var trainer = Trainer(network, optimizer, scaling)
   trainer.train(source)
-  Run { network: trainer.network, log: trainer.log }
+  log = trainer.log
+  Run { network: trainer.into_network(), log }
 }
 
 // Networks.

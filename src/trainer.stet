@@ -124,6 +124,14 @@ spec fn Trainer.is_as_steps_left_it(self, start: Trainer) -> Bool {
   }
 }
 
+// Ends the run, and returns the trained network without copying its weights.
+pub fn Trainer.into_network(take self) -> Network {
+  claim identical(result, (old self).network.value)
+
+  Trainer { network, .. } = take self
+  network.into_owned()
+}
+
 // Whether a master weight has left the range of an F32, which it never comes back from.
 pub fn Trainer.has_diverged(self) -> Bool {
   claim result == any weight in @network.weights { not weight.is_finite() }
@@ -183,12 +191,15 @@ pub spec fn Trainer.is_source_of(self, pending: PendingStep) -> Bool {
     and identical(pending.network.value, @network.value)
 }
 
-// Applies the step, or skips it if any of its gradients overflowed.
+// Applies the step, or skips it if any of its gradients overflowed. It panics unless `can_finish`.
 pub fn Trainer.finish_step(edit self, take pending: PendingStep) -> StepReport {
-  require @can_finish(pending)
-
+  claim (old self).is_source_of(old pending)
   claim result.was_skipped == not gradients.are_finite(old pending.gradients)
   claim @follows(old self, old pending.gradients)
+
+  if not @can_finish(pending) {
+    panic("this step is another trainer's, or has been overtaken")
+  }
 
   @apply_or_skip(pending)
 }
