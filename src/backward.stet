@@ -118,17 +118,15 @@ inline fn delta(activation: Activation, output: F32, gradient: F32) -> F16 {
 }
 
 // `sums` are the gradients of the outputs that start at `at`.
-simd fn store_deltas(
-  activation: Activation,
-  all_outputs: [F32],
-  sums: [F32],
-  edit all_deltas: [F16],
-  at: Int,
-) {
-  proved require all_deltas.size == all_outputs.size, 0 <= at <= all_outputs.size - sums.size
+fn store_deltas(activation: Activation, outputs: [F32], sums: [F32], edit deltas: [F16], at: Int) {
+  proved require deltas.size == outputs.size, 0 <= at <= outputs.size - sums.size
 
-  outputs = all_outputs[at..at + sums.size]
-  edit deltas = all_deltas[at..at + sums.size]
+  fill_deltas(activation, outputs[at..at + sums.size], sums, edit deltas[at..at + sums.size])
+}
+
+simd fn fill_deltas(activation: Activation, outputs: [F32], sums: [F32], edit deltas: [F16]) {
+  require outputs.size == sums.size, deltas.size == sums.size
+
   for i in 0..sums.size { deltas[i] = delta(activation, outputs[i], sums[i]) }
 }
 
