@@ -3,7 +3,8 @@ A Stet package that trains small networks of dense and convolution layers on the
 stored as half floats, under dynamic loss scaling: a step that overflows is skipped and halves the
 scale, and a run of clean steps doubles it. The weights stay in full precision.
 
-Add it to a project with `stet add DIR local/loss_scaling`, where DIR is this folder.
+Add it to a project with `stet add DIR local/loss_scaling`, where DIR is this folder. The first time,
+that and `stet prove` each take a minute or two, to prove that the package's indexes are in range.
 
 ```stet
 import local/loss_scaling { Batch, Layer, Network, Optimizer, Scaling, Shape }
@@ -43,18 +44,21 @@ To run it: `stet build demo/main.stet -o tmp/demo && tmp/demo`.
 | Optimizer | `Optimizer.sgd(learning_rate, momentum)` or `Optimizer.adam(learning_rate, beta1, beta2, epsilon)`. |
 | Scaling | `Scaling(start, floor, ceiling, growth_interval)`. The last three default to 1, 2^24 and 2000. A scale is a power of two from 2^-48 to 2^125. |
 | RunLog | `events`, `batch_count`, `scaling`, `scale_at(batch)` and `first_difference(other)`. It reads and writes as JSON. |
-| Trainer | `Trainer(network, optimizer, scaling)`, to see each `step(batch)`'s loss, or to `train(source)` in stages and keep the progress if a batch is refused. |
+| Trainer | `Trainer(network, optimizer, scaling)`, to see each `step(batch)`'s loss, or to `train(source)` in stages and keep the progress if a batch is refused. `into_network()` ends it without copying the weights. |
 
 To look at a step's gradients, call `trainer.begin_step(batch)`. The compiler refuses a program that
-doesn't pass the result to `finish_step`, which applies or skips it.
+doesn't pass the result to `finish_step`, which applies or skips it. It panics if the step is of other
+weights than the trainer has now, which `can_finish` tells beforehand. Comparing them takes about 4 ms
+for 8 million weights, and `step` and `train` don't need to.
 
 To replay a run, call `train` again with the same starting network, batches and optimizer, and the
 log's `scaling`. The weights and the log come out the same to the last bit.
 
 ## Memory and speed
 A weight takes 4 bytes and its gradient 2. Momentum adds 4 and Adam adds 8. A step also holds the
-batch's activations in full precision, two layers' gradients as half floats, and under 1 MB of scratch
-space. bench/main.stet gave these times for a step with Adam and a batch of 32, on a 2.1 GHz Xeon:
+batch's activations in full precision, two layers' gradients as half floats, the sums of one layer's
+biases, and under 1 MB of scratch space. bench/main.stet gave these times for a step with Adam and a
+batch of 32, on a 2.1 GHz Xeon:
 
 | Network | Weights | One core | Four cores | Peak memory |
 |-|-:|-:|-:|-:|
@@ -63,22 +67,53 @@ space. bench/main.stet gave these times for a step with Adam and a batch of 32, 
 | Three dense layers | 8,237,068 | 47 ms | 23 ms | 120 MB |
 
 ## What's proved
-- A step is skipped exactly when one of its weights' stored gradients is infinite or NaN, and the
-  optimizer is never given such a gradient.
+**A step**
+- It's skipped exactly when one of its weights' stored gradients is infinite or NaN, and the optimizer
+  is never given such a gradient. An overflow between layers always shows in a weight's gradient.
 - A skipped step leaves the weights, the moments and the step counter exactly as they were. It halves
-  the scale, unless that's at the floor. A refused batch changes nothing at all.
-- The scale is always between the floor and the ceiling. It's kept as the exponent of a power of two.
-- The scale doubles on exactly the configured number of clean steps in a row, unless it's at the
-  ceiling, and never grows at any other time. The count restarts after any overflow or change of scale.
+  the scale, unless that's at the floor.
+- Any other step moves every weight and moment once, by the formulas in src/update_rules.stet. They
+  get that weight's gradient, divided by the scale that the step ran at, and the count of applied steps.
+- Those gradients are what the backward pass gives for the step's batch, at this trainer's weights and
+  scale. That they're the right gradients is only tested.
+- A batch is accepted exactly when it isn't empty, fits the network and holds only finite numbers. A
+  refused batch changes nothing at all.
+
+**The scale and the log**
+- The scale is always a power of two between the floor and the ceiling.
+- It doubles on exactly the configured number of clean steps in a row, unless it's at the ceiling, and
+  never grows at any other time. The count restarts after any overflow or change of scale.
+- Dividing a stored gradient by the scale rounds nothing. For this, and for which bit patterns are an
+  overflow, proved.stet has the compiler try every half float at every scale.
 - A trainer's log has an event for each skipped step and each change of scale, and for nothing else.
+  Every log keeps the scale's rules, and `scale_at` gives the scale that its events had reached.
+
+**A run**
+- `train` asks its source for each number in turn, and takes one step for each batch. Nothing else
+  changes its trainer, and it returns that trainer's weights and log.
+- It only succeeds once the source has run out. It fails exactly if the source fails, a batch is
+  refused or a weight is no longer finite.
+- These are proved for the sources in this project, and suppose that a source takes no training steps
+  of its own.
+
+**No panic in the middle of a run**
+- With a network and a batch that were accepted, no index is out of range, no size overflows and
+  nothing is divided by zero. Nor can any layers make `Network.new` panic, or any inputs `predict`.
+- That leaves out running out of memory, and the counts of steps, which overflow after 2^63 batches.
+  `stet add` lists those three counts, and one in the backward pass that a claim rules out. The loop
+  that it lists is `train`'s, which runs for as long as the source gives batches.
+
+## What's checked at run time
+- A log that's read from JSON is refused unless it keeps the scale's rules.
+- `finish_step` panics on a step that's of another network, other weights, another scale or another
+  batch count. It's proved never to apply one.
+- `unscaled_gradient` panics on a weight that the network doesn't have.
 
 ## What's only tested
-- Converting a scale to and from a float, for every scale.
-- That unscaling rounds nothing, for every finite half float at every scale.
-- Outputs and gradients, which match a plain version exactly, and the slopes that nudging each weight
-  shows. That an overflow between layers always reaches the weights' gradients is only tested too.
-- The losses, what an applied step does to the weights, and which settings and batches are refused.
+- The values of the outputs and the gradients, which match a plain version exactly, and the slopes
+  that nudging each weight shows. The losses, and the starting weights.
+- That the update formulas are SGD's and Adam's, and use the settings that you gave.
+- Which layers, weights and optimizer settings are refused, and the reason that any refusal gives.
 - Replaying a run, saving and comparing logs, and getting the same weights on one core as on four.
-
-Indexes and sizes in the numeric code are checked at run time. So is finishing a pending step after its
-trainer has taken another, which panics.
+- That a short log is read from JSON exactly if some run could have left it.
+- That the compiler refuses a program that drops, repeats or edits a pending step.
