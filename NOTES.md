@@ -33,8 +33,8 @@
   source count all batches, from 0.
 - A batch that's empty, doesn't fit the network or holds a NaN or an infinity is refused. It isn't a
   step, so it doesn't halve the scale or appear in the log. Batches may differ in size.
-- So is a batch with so many examples that one layer's outputs would be more than 2^48 numbers, which
-  is the most that a list holds. `predict` refuses it too.
+- A batch is also refused, even by `predict`, if one layer's outputs for it would be more than 2^48
+  numbers, which is the most that a list holds.
 - If a learning rate drives a master weight to infinity, `train` fails with `:diverged`. A caller that
   takes the steps itself can ask `has_diverged()`.
 - An optimizer moment smaller than the least normal F32 (about 1e-38) is kept as zero.
