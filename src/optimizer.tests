@@ -37,6 +37,11 @@ test "each of Adam's moves agrees with the paper's algorithm" (eighths: List<i8>
   }
 }
 
+test "with betas of 0, Adam moves by the learning rate, even after a far larger gradient" {
+  (weight, _) = after_steps(Optimizer.adam(0.125, beta1: 0.0, beta2: 0.0), [2.0, 0.0002], 10)
+  expect weight.is_near(0.75, 1e-4)
+}
+
 test "Adam stays finite on the largest gradients that can survive" {
   largest = 65504.0 * Scale { exponent: scale.min_exponent }.reciprocal()
   adam = Optimizer.adam(beta1: each(0.0, 0.9), beta2: each(0.0, 0.999, 0.99999994))
