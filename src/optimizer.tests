@@ -37,6 +37,49 @@ test "each of Adam's moves agrees with the paper's algorithm" (eighths: List<i8>
   }
 }
 
+// From the least beta that's accepted to the greatest.
+table Beta | value: F32 {
+  zero     | 0.0
+  tiny     | 1e-7
+  small    | 1e-3
+  half     | 0.5
+  usual    | 0.9
+  slow     | 0.999
+  greatest | 0.99999994
+}
+
+// A stored gradient of any size that a half float has: `digits * 2^-shift`.
+data Gradient { digits: i8, shift: Shift }
+
+type Shift = Int where -8 <= it <= 24
+type Gradients = List<Gradient> where it.size <= 16
+
+test "so does each move for any betas and scale, however much the gradients differ in size" (
+  steps: Gradients,
+  exponent: scale.Exponent,
+) {
+  (beta1, beta2) = (each(Beta.all).value, each(Beta.all).value)
+  adam = Optimizer.adam(1.0, beta1, beta2, epsilon: 1e-8)
+  (b1, b2) = (F64(beta1), F64(beta2))
+  var moments = adam.starting_moments(1), m = 0.0, v = 0.0, mean_size = 0.0
+  for index, gradient in steps {
+    stored = F16.from_f64(F64(gradient.digits) / 2.0.powi(gradient.shift))
+    g = F64(stored.to_f32()) / 2.0.powi(exponent)
+    m = b1 * m + (1.0 - b1) * g
+    v = b2 * v + (1.0 - b2) * g * g
+    divisor = (1.0 - b1.powi(index + 1)) * ((v / (1.0 - b2.powi(index + 1))).sqrt() + 1e-8)
+
+    // Gradients of opposite signs cancel in `m`, so its rounding is measured against their sizes.
+    // The 1e-20 is for a moment that's too small for an F32.
+    mean_size = b1 * mean_size + (1.0 - b1) * g.abs()
+    tolerance = 1e-5 * mean_size / divisor + 1e-20
+
+    var weights = [F32(0)]
+    adam.update(edit weights, edit moments, [stored], Scale { exponent }, index + 1)
+    expect F64(weights[0]).is_near(-m / divisor, tolerance)
+  }
+}
+
 test "with betas of 0, Adam moves by the learning rate, even after a far larger gradient" {
   (weight, _) = after_steps(Optimizer.adam(0.125, beta1: 0.0, beta2: 0.0), [2.0, 0.0002], 10)
   expect weight.is_near(0.75, 1e-4)
