@@ -223,12 +223,22 @@ simd fn Adam.descend(
   spread_correction = F32(1.0 / (1.0 - F64(@beta2).powi(step)).sqrt())
   for i in 0..weights.size {
     gradient = unscale(stored[i], scale)
-    mean = means[i] + (1.0 - @beta1) * (gradient - means[i])
-    mean_square = mean_squares[i] + (1.0 - @beta2) * (gradient * gradient - mean_squares[i])
+    mean = moving_average(means[i], gradient, @beta1)
+    mean_square = moving_average(mean_squares[i], gradient * gradient, @beta2)
     spread = mean_square.sqrt() * spread_correction + @epsilon
     weights[i] -= @learning_rate * (mean * mean_correction / spread)
     means[i] = normal_or_zero(mean)
     mean_squares[i] = normal_or_zero(mean_square)
+  }
+}
+
+// Returns `beta * average + (1 - beta) * latest`. The first form rounds less where beta is near 1.
+// Near 0 it would take nearly all of `average` from itself, and lose a much smaller `latest`.
+inline fn moving_average(average: F32, latest: F32, beta: F32) -> F32 {
+  if beta >= 0.5 {
+    average + (1.0 - beta) * (latest - average)
+  } else {
+    beta * average + (1.0 - beta) * latest
   }
 }
 

@@ -87,7 +87,7 @@ test "with betas of 0, Adam moves by the learning rate, even after a far larger 
 
 test "Adam stays finite on the largest gradients that can survive" {
   largest = 65504.0 * Scale { exponent: scale.min_exponent }.reciprocal()
-  adam = Optimizer.adam(beta1: each(0.0, 0.9), beta2: each(0.0, 0.999, 0.99999994))
+  adam = Optimizer.adam(beta1: each(0.0, 0.9), beta2: each(0.0, 0.3, 0.999, 0.99999994))
   steps = List.filled_by(500, i => if i % 7 == 0 { -largest } else { largest })
   (weight, moments) = after_steps(adam, steps, scale.min_exponent)
   expect weight.is_finite() and weight < 1.0 and moments.second[0].is_finite()

@@ -72,11 +72,16 @@ spec fn Sgd.momentum_rule(self, weight: F32, velocity: F32, gradient: F32) -> (F
 spec fn Adam.rule(self, weight: F32, old_m: F32, old_v: F32, g: F32, t: Int) -> (F32, F32, F32) {
   opaque
 
-  m = old_m + (1.0 - @beta1) * (g - old_m)
-  v = old_v + (1.0 - @beta2) * (g * g - old_v)
+  m = decayed(old_m, @beta1, g)
+  v = decayed(old_v, @beta2, g * g)
   m_hat = m * F32(1.0 / (1.0 - F64(@beta1).powi(t)))
   root_v_hat = v.sqrt() * F32(1.0 / (1.0 - F64(@beta2).powi(t)).sqrt())
   (weight - @learning_rate * (m_hat / (root_v_hat + @epsilon)), kept(m), kept(v))
+}
+
+// The two forms only differ in how they round.
+spec fn decayed(moment: F32, beta: F32, x: F32) -> F32 {
+  if beta >= 0.5 { moment + (1.0 - beta) * (x - moment) } else { beta * moment + (1.0 - beta) * x }
 }
 
 spec fn kept(moment: F32) -> F32 {
