@@ -49,6 +49,18 @@ test "so are a large network's, and a large batch's" {
   expect_plain_gradients(samples.large_designs()[0], 100, 10, 2)
 }
 
+// How many multiply-adds the backward pass makes along an axis, for each of the forward pass's.
+fn backward_work(axis: Axis) -> F64 {
+  work = phases(axis).sum(phase => phase.axis.outputs * phase.axis.taps)
+  F64(work) / F64(axis.outputs * axis.taps)
+}
+
+test "a kernel that covers its whole input takes no more work going back than going forward" {
+  layer = Layer.conv(12, Window { size: 49 }, Window { size: 40 })
+  patches = Stage(layer, Shape { height: 49, width: 40, channels: 32 }, 0).patches
+  expect backward_work(patches.vertical) * backward_work(patches.horizontal) == 1.0
+}
+
 // The plain version could share a mistake in the calculus, which this can't.
 test "each gradient is the slope that nudging its weight shows" {
   design = Design {
