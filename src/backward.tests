@@ -55,6 +55,19 @@ fn backward_work(axis: Axis) -> F64 {
   F64(work) / F64(axis.outputs * axis.taps)
 }
 
+type Length = Int where 1 <= it <= 300
+
+test "no window takes more than twice the work going back" (
+  taps: Length,
+  stride: Length,
+  padding: u8,
+  width: Length,
+) {
+  layer = Layer.conv1d(1, taps, stride: each(1, stride), padding: each(0, padding))
+  stage = Stage(layer, Shape { width, channels: 1 }, 0) catch :kernel_exceeds_input { return }
+  expect backward_work(stage.patches.horizontal) <= 2.0
+}
+
 test "a kernel that covers its whole input takes no more work going back than going forward" {
   layer = Layer.conv(12, Window { size: 49 }, Window { size: 40 })
   patches = Stage(layer, Shape { height: 49, width: 40, channels: 32 }, 0).patches
