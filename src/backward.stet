@@ -175,11 +175,11 @@ fn store_piece(sums: [F32], edit stored: [F16], at: Int) {
   gradients.narrow(sums, edit stored[at..at + sums.size])
 }
 
-// With a stride, only some taps of the kernel ever reach a given input. The inputs along an axis
-// that the same taps reach make up a phase: `first_input`, and every `stride`th one after it.
+// With a stride or a long kernel, only some of the taps ever reach a given input. A phase is a run
+// of inputs along an axis that share their taps: `first_input`, and every `stride`th one after it.
 //
 // A phase's gradients are themselves a convolution, of the deltas with those taps in reverse order,
-// and `axis` describes it. So no time goes on the taps that miss.
+// and `axis` describes it. So little time goes on the taps that miss.
 data Phase { axis: Axis, first_input: Size, last_tap: Int }
 
 // Its inputs and taps are among the forward axis's, and it reaches no further than that does.
@@ -199,31 +199,42 @@ fn phases(forward_axis: Axis) -> List<Phase> {
 
   claim every phase in result { phase.lies_in(forward_axis) }
 
-  List.filled_by(
-    min(forward_axis.stride, forward_axis.inputs),
-    first => phase_from(forward_axis, first),
-  )
+  // Each output reaches an input through one tap at most. So if there are fewer outputs than taps,
+  // inputs that are far apart share none, and belong in different phases.
+  Axis { inputs, outputs, taps, stride, padding: _ } = forward_axis
+  max_inputs = if outputs < taps.ceil_div(stride) { outputs } else { inputs }
+
+  var all = List<Phase>()
+  for first in 0..inputs {
+    if first / stride % max_inputs == 0 { all.push(phase_from(forward_axis, first, max_inputs)) }
+  }
+
+  all
 }
 
-fn phase_from(forward_axis: Axis, first_input: Size) -> Phase {
-  proved require is_fitted(forward_axis), first_input < forward_axis.inputs
+fn phase_from(forward_axis: Axis, first_input: Size, max_inputs: Size) -> Phase {
+  proved require is_fitted(forward_axis), first_input < forward_axis.inputs, max_inputs >= 1
 
   claim result.lies_in(forward_axis)
 
   Axis { inputs, outputs, taps, stride, padding } = forward_axis
   (last_output, first_tap) = ((first_input + padding) / stride, (first_input + padding) % stride)
-  tap_count = (taps - first_tap).ceil_div(stride)
-  input_count = (inputs - first_input).ceil_div(stride)
+  input_count = min((inputs - first_input).ceil_div(stride), max_inputs)
+
+  // Tap `first_tap + k * stride` joins the phase's input `i` to output `last_output + i - k`. Only
+  // a `k` in `start..end` joins any of them to an output that exists.
+  start = max(0, last_output - outputs + 1)
+  end = min((taps - first_tap).ceil_div(stride), last_output + input_count)
 
   axis = Axis {
     inputs: outputs,
     outputs: input_count,
-    taps: tap_count,
+    taps: end - start,
     stride: 1,
-    padding: tap_count - 1 - last_output,
+    padding: end - 1 - last_output,
   }
 
-  Phase { axis, first_input, last_tap: first_tap + (tap_count - 1) * stride }
+  Phase { axis, first_input, last_tap: first_tap + (end - 1) * stride }
 }
 
 // The patches of a stage's deltas that a phase of each axis sees.

@@ -38,6 +38,14 @@ test "so are those behind every small window" {
   expect_plain_gradients(Design { input, layers: [Layer.conv2d(2, 1, :tanh), layer] }, 2, 8, 1)
 }
 
+test "so are those behind a kernel that's nearly as long as its input" {
+  window = Window { size: each(7..=13), stride: each(1..=3), padding: each(0..=2) }
+  other = Window { size: 12, padding: 1 }
+  layer = each(Layer.conv(2, window, Window { size: 1 }), Layer.conv(2, other, window))
+  input = Shape { height: 13, width: 13, channels: 1 }
+  expect_plain_gradients(Design { input, layers: [Layer.conv2d(2, 1, :tanh), layer] }, 2, 8, 1)
+}
+
 test "so are those behind the largest stride, with a vast padding" {
   layer = Layer.conv2d(3, 2, stride: Size.max_items(), padding: each(0, 1 << 40))
   input = Shape { height: 4, width: 5, channels: 1 }
