@@ -51,6 +51,9 @@ doesn't pass the result to `finish_step`, which applies or skips it. It panics i
 weights than the trainer has now, which `can_finish` tells beforehand. Comparing them takes about 4 ms
 for 8 million weights, and `step` and `train` don't need to.
 
+A step that overflows at the floor is skipped too, and the run goes on. So a run can succeed and have
+learned nothing: if its log ends in skips, lower the floor or the learning rate, or normalize the data.
+
 To replay a run, call `train` again with the same starting network, batches and optimizer, and the
 log's `scaling`. The weights and the log come out the same to the last bit.
 
@@ -69,7 +72,7 @@ batch of 32, on a 2.1 GHz Xeon:
 ## What's proved
 **A step**
 - It's skipped exactly when one of its weights' stored gradients is infinite or NaN, and the optimizer
-  is never given such a gradient. An overflow between layers always shows in a weight's gradient.
+  is never given such a gradient. A gradient that overflows between layers always shows in a weight's.
 - A skipped step leaves the weights, the moments and the step counter exactly as they were. It halves
   the scale, unless that's at the floor.
 - Any other step moves every weight and moment once, by the formulas in src/update_rules.stet. They
@@ -112,7 +115,11 @@ batch of 32, on a 2.1 GHz Xeon:
 ## What's only tested
 - The values of the outputs and the gradients, which match a plain version exactly, and the slopes
   that nudging each weight shows. The losses, and the starting weights.
-- That the update formulas are SGD's and Adam's, and use the settings that you gave.
+- That the update formulas are SGD's and Adam's, and use the settings that you gave. Adam's isn't
+  accurate if epsilon and the gradients are both below about 1e-15.
+- That a step reports its batch's loss, and that `unscaled_gradient` gives what the optimizer gets.
+- That along each axis, passing gradients back through a convolution takes at most twice the
+  multiplications of its forward pass.
 - Which layers, weights and optimizer settings are refused, and the reason that any refusal gives.
 - Replaying a run, saving and comparing logs, and getting the same weights on one core as on four.
 - That a short log is read from JSON exactly if some run could have left it.
