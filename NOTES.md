@@ -1,24 +1,12 @@
 # Notes
 
 ## Open questions about the spec
-- **What does an overflow do at the floor?** The spec says that a skipped step halves the scale, and
-  also that the scale never goes below the floor. The floor wins: the step is skipped and logged, the
-  count of clean steps restarts, the scale stays, and the run goes on. So `train` succeeds even if
-  every step is skipped, as with an input of 20,000 and a target of 5 at the default floor, and only
-  the log shows it. It could fail instead, after some number of skips at the floor.
-- **What does a full run of clean steps do at the ceiling?** The ceiling wins. The scale doesn't
-  change, so nothing is logged and the count goes on.
-- **Is a skipped step's batch tried again?** No. The step is "thrown away", and the next step takes
-  the next batch.
-- **Does a replay need only the log?** No. The log holds the scaling settings and what happened, and
-  the caller supplies the same network, optimizer and batches again.
+- **Should `train` succeed if every step is skipped at the floor?** It does, as with an input of
+  20,000 and a target of 5, and only the log shows it.
 - **Should Adam refuse a tiny epsilon?** It takes any above 0. A gradient below about 1e-17 is lost
   from the mean square, and only epsilon then limits the move: with an epsilon of 1e-30, a gradient
   of 2e-25 moves its weight by 200,000 times the learning rate. The default, 1e-8, is safe. Refusing
   those below 1e-15 would also turn away callers whose gradients are never that small.
-- **What can a caller do with a pending step that `can_finish` refuses?** Only panic, or finish it on
-  a copy of the trainer from when it began, since the spec says that a step is never dropped. A call
-  that discards just such a step would be the alternative.
 - **Are F32 sums enough for a very large batch?** A weight's gradient is one sum over every example
   and position. With equal terms it's off by 0.1% for a million of them, 2% for 4 million and 29% for
   40 million. Summing in parts would mend that, and change the last bits of other runs.
@@ -37,6 +25,12 @@
    as half floats.
 
 ## Other rules
+- The floor wins over halving. A step that overflows there is skipped and logged, the count of clean
+  steps restarts, and the scale stays.
+- The ceiling wins over doubling. The scale doesn't change, so nothing is logged and the count goes on.
+- A skipped batch isn't tried again. The next step takes the next batch.
+- A replay needs the same network, optimizer and batches. The log only holds the scaling settings and
+  what happened.
 - A scale above 2^125 is refused because unscaling would round, and one below 2^-48 because Adam's
   squared gradient could overflow.
 - A NaN gradient counts as an overflow. A gradient that rounds to zero doesn't.
@@ -57,4 +51,6 @@
 - A convolution pads with zeros, and drops a last window that doesn't fit.
 - A pending step can only be finished by a trainer that has the same layers, weights, scale and batch
   count as the one that began it had then. Any other panics, and `can_finish` tells beforehand.
+- A pending step can't be discarded, even one that `can_finish` refuses. A copy of the trainer from
+  when it began can still finish it.
 - A saved log that no run could have left is refused when it's read.
