@@ -104,6 +104,27 @@ test "weights that grow to infinity are reported, even on the last step" {
   expect trainer.log.batch_count == min(batches.size, 2)
 }
 
+// One weight and one bias, which both start at zero.
+fn line() -> Network {
+  var network = Network(Shape { channels: 1 }, [Layer.dense(1)])
+  network.set_weights([0.0, 0.0])
+  network
+}
+
+// On the line, this one overflows at any scale from 1 up.
+fn big_batch() -> Batch { Batch { inputs: [20_000.0], targets: :values([5.0]) } }
+
+test "a run stops at its 100th skip at the floor" {
+  var last_asked = -1
+  expect train(line(), number => {
+    last_asked = number
+    if number < 1000 { big_batch() } else { none }
+  }, Optimizer.adam(), Scaling(65_536.0)) fails _
+
+  // Batches 0 to 15 lower the scale to the floor.
+  expect last_asked == 115
+}
+
 test "a failure's message says what's wrong, and where" {
   layer = BadNetwork.bad_layer(2, :kernel_exceeds_input)
   expect "{layer}" == "layer 2 can't be built: its kernel is larger than its padded input"
