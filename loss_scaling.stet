@@ -41,6 +41,8 @@ pub fn train<E>(
       }
   }
 
+  claim if succeeds { not result.log.ends_in_stall() }
+
   var trainer = Trainer(network, optimizer, scaling)
   trainer.train(source)
   log = trainer.log

@@ -122,6 +122,15 @@ pub spec fn RunLog.follows(
       == if was_skipped or before != after { earlier.events + [event] } else { earlier.events }
 }
 
+// The last 100 steps all ran at the floor, and were all skipped.
+pub spec fn RunLog.ends_in_stall(self) -> Bool {
+  every batch in @batch_count - 100..@batch_count {
+    any event in @events {
+      event.batch == batch and event.was_skipped and event.before == @scaling.floor
+    }
+  }
+}
+
 // Returns the scale that a batch ran at, or none if the run had no such batch.
 pub fn RunLog.scale_at(self, batch: Int) -> Scale? {
   claim (result is not none) == (0 <= batch < @batch_count)

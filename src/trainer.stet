@@ -101,6 +101,12 @@ pub fn Trainer.train<E>(edit self, source: fn(Int) -> Batch? fails E) fails Trai
       and @log.batch_count == first + Trainer.step.calls.size
   }
 
+  // It never succeeds with a stalled trainer, and asks for nothing after a step that leaves one.
+  claim if succeeds { not @log.ends_in_stall() }
+  claim before fetch(_, _) {
+    every Trainer.step(left, _) returned _ { not left.log.ends_in_stall() }
+  }
+
   claim fails == (fetch failed _ or Trainer.step failed _ or @has_diverged())
 
   while fetch(source, @log.batch_count) is some(next) {
