@@ -1,8 +1,6 @@
 # Notes
 
 ## Open questions about the spec
-- **Should `train` succeed if every step is skipped at the floor?** It does, as with an input of
-  20,000 and a target of 5, and only the log shows it.
 - **Should Adam refuse a tiny epsilon?** It takes any above 0. A gradient below about 1e-17 is lost
   from the mean square, and only epsilon then limits the move: with an epsilon of 1e-30, a gradient
   of 2e-25 moves its weight by 200,000 times the learning rate. The default, 1e-8, is safe. Refusing
@@ -23,6 +21,9 @@
    same log and weights again.
 7. The gradients are those of my network's loss, rounded only by the arithmetic and by being stored
    as half floats.
+8. `train` and `Trainer.train` never succeed with a stalled trainer, and never report a stall when
+   there's none. A trainer is stalled while its last 100 steps all ran at the floor and were skipped.
+9. A stall loses nothing: I get the weights from the last applied step, and a log of every step.
 
 ## Other rules
 - The floor wins over halving. A step that overflows there is skipped and logged, the count of clean
@@ -45,6 +46,10 @@
   numbers, which is the most that a list holds.
 - If a learning rate drives a master weight to infinity, `train` fails with `:diverged`. A caller that
   takes the steps itself can ask `has_diverged()`.
+- The skip that lowers the scale to the floor doesn't count toward a stall. A refused batch neither
+  counts nor breaks the row, and it makes no difference how the steps were taken.
+- A stalled trainer whose source has no batch left fails again, with the last step's number. If the
+  source fails, its batch is refused or a weight isn't finite, that's the reason, and not the stall.
 - An optimizer moment smaller than the least normal F32 (about 1e-38) is kept as zero.
 - A network's weights are ordered layer by layer: by kernel row, kernel column, input channel and
   output channel, and then that layer's biases. They start uniformly random, and biases start at zero.

@@ -51,8 +51,11 @@ doesn't pass the result to `finish_step`, which applies or skips it. It panics i
 weights than the trainer has now, which `can_finish` tells beforehand. Comparing them takes about 4 ms
 for 8 million weights, and `step` and `train` don't need to.
 
-A step that overflows at the floor is skipped too, and the run goes on. So a run can succeed and have
-learned nothing: if its log ends in skips, lower the floor or the learning rate, or normalize the data.
+A step that overflows at the floor is skipped too. After 100 of those in a row the trainer is stalled,
+and `train` and `Trainer.train` fail with `:stalled(batch, network, log)`, which holds the last step's
+number, the weights and the whole log. Lower the floor or the learning rate, or normalize the data.
+Calling `Trainer.train` again tries the next batch, and an applied step ends the stall. `step` and
+`finish_step` never fail for one, so ask `trainer.is_stalled()`.
 
 To replay a run, call `train` again with the same starting network, batches and optimizer, and the
 log's `scaling`. The weights and the log come out the same to the last bit.
@@ -95,7 +98,10 @@ batch of 32, on a 2.1 GHz Xeon:
 - `train` asks its source for each number in turn, and takes one step for each batch. Nothing else
   changes its trainer, and it returns that trainer's weights and log.
 - It only succeeds once the source has run out. It fails exactly if the source fails, a batch is
-  refused or a weight is no longer finite.
+  refused, a weight is no longer finite or the trainer is stalled.
+- A trainer is stalled exactly when its last 100 steps all ran at the floor and were skipped. After a
+  step that leaves it so, the source is asked for nothing more. If nothing else is wrong, the failure
+  is `:stalled`, with that trainer's weights, its log and its last step's number.
 - These are proved for the sources in this project, and suppose that a source takes no training steps
   of its own.
 

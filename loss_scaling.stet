@@ -21,7 +21,8 @@ import ./src/trainer
 pub data Run { network: Network, log: RunLog }
 
 // Takes a step for each of `source(0)`, `source(1)` and so on, until the source returns none. The
-// same arguments always give the same run, to the last bit.
+// same arguments always give the same run, to the last bit. If the run stalls, the failure holds
+// its weights and its log.
 pub fn train<E>(
   take network: Network,
   source: fn(Int) -> Batch? fails E,
@@ -42,6 +43,21 @@ pub fn train<E>(
   }
 
   claim if succeeds { not result.log.ends_in_stall() }
+  claim if not trainer.fetch failed _ and not Trainer.step failed _ {
+    every Trainer.train(ended, _) failed _ {
+      (fails TrainingError.stalled(_, _, _)) == not ended.has_diverged()
+    }
+  }
+
+  // Unless the source failed, a stall is that trainer's, and holds its weights and its whole log.
+  claim if not trainer.fetch failed _ and fails TrainingError.stalled(number, kept, whole_log) {
+    every Trainer.train(ended, _) failed _ {
+      ended.is_stalled()
+        and number == ended.log.batch_count - 1
+        and identical(kept, ended.network)
+        and whole_log == ended.log
+    }
+  }
 
   var trainer = Trainer(network, optimizer, scaling)
   trainer.train(source)

@@ -55,7 +55,7 @@ test "gradients that vanish at a scale of 1 start to count once the scale has gr
   expect dynamic.network.predict([1.0])[0].is_near(1e-9, 1e-13)
 }
 
-test "a run that overflows at the floor goes on, and logs every skip" {
+test "a run that overflows a few times at the floor goes on, and logs every skip" {
   batches = List.filled(4, Batch { inputs: [1.0, 1.0], targets: :values([1e9, 1e9]) })
   run = train(xor_network(), n => batches.get(n), Optimizer.adam(), Scaling(4.0))
   expect run.network.weights == xor_network().weights
@@ -111,18 +111,138 @@ fn line() -> Network {
   network
 }
 
-// On the line, this one overflows at any scale from 1 up.
+// On the line, this one overflows at any scale from 1/2 up.
 fn big_batch() -> Batch { Batch { inputs: [20_000.0], targets: :values([5.0]) } }
+
+fn small_batch() -> Batch { Batch { inputs: [1.0], targets: :values([1.0]) } }
+
+fn line_trainer() -> Trainer { Trainer(line(), Optimizer.sgd(0.25), Scaling(1.0)) }
 
 test "a run stops at its 100th skip at the floor" {
   var last_asked = -1
-  expect train(line(), number => {
+  _ = train(line(), number => {
     last_asked = number
     if number < 1000 { big_batch() } else { none }
-  }, Optimizer.adam(), Scaling(65_536.0)) fails _
+  }, Optimizer.adam(), Scaling(65_536.0)) catch TrainingError.stalled(number, network, log) {
+    // Batches 0 to 15 lower the scale to the floor.
+    expect number == 115 and last_asked == 115 and network.weights == [0.0, 0.0]
+    expect log.batch_count == 116 and log.events.count(event => event.was_skipped) == 116
+    return
+  }
 
-  // Batches 0 to 15 lower the scale to the floor.
-  expect last_asked == 115
+  panic("the run succeeded")
+}
+
+test "a run with one skip fewer succeeds" {
+  batches = List.filled(115, big_batch())
+  expect train(line(), n => batches.get(n), Optimizer.adam(), Scaling(65_536.0)) succeeds
+}
+
+test "an applied step restarts the row of skips, and a stall keeps its weights" {
+  batches = List.filled(99, big_batch()) + [small_batch()] + List.filled(100, big_batch())
+  shorter = train(line(), n => batches[..199].get(n), Optimizer.sgd(0.25), Scaling(1.0))
+  expect shorter.network.weights == [0.5, 0.5]
+
+  _ = train(line(), n => batches.get(n), Optimizer.sgd(0.25), Scaling(1.0)) catch failure {
+    :stalled(number, network, log) = failure else panic("{failure}")
+    expect number == 199 and network.weights == [0.5, 0.5]
+    expect log.batch_count == 200 and log.events.count(event => event.was_skipped) == 199
+    expect "{failure}"
+      == "stalled at batch 199: lower the floor or the learning rate, or normalize the data"
+    return
+  }
+
+  panic("the run succeeded")
+}
+
+test "a stall spans a trainer's stages, and lasts until a step is applied" {
+  var trainer = line_trainer()
+  for _ in 0..60 { _ = trainer.step(big_batch()) }
+  expect trainer.step(Batch { inputs: [], targets: :values([]) }) fails :empty
+  expect not trainer.is_stalled()
+
+  expect trainer.train(_ => big_batch()) fails :stalled(99, _, _)
+  expect trainer.train(_ => big_batch()) fails :stalled(100, _, _)
+  expect trainer.train(_ => none) fails :stalled(100, _, _)
+
+  trainer.train(n => if n == 101 { small_batch() } else { none })
+  expect not trainer.is_stalled() and trainer.network.weights == [0.5, 0.5]
+  expect trainer.log.batch_count == 102
+}
+
+test "steps that are taken by hand go on through a stall, and their log still opens" {
+  var trainer = line_trainer()
+  for count in 1..=150 {
+    expect trainer.step(big_batch()).was_skipped
+    expect trainer.is_stalled() == (count >= 100)
+  }
+
+  expect json.decode<RunLog>(json.encode(trainer.log)) == trainer.log
+}
+
+test "a weight that isn't finite, a refused batch and a source's failure all come before a stall" {
+  var stalled = line_trainer(), diverged = Trainer(line(), Optimizer.sgd(3e38), Scaling(1.0))
+  _ = diverged.step(small_batch())
+  for _ in 0..each(99, 100) { _ = diverged.step(big_batch()) }
+  expect diverged.train(_ => big_batch()) fails :diverged
+  expect diverged.is_stalled()
+  expect diverged.train(_ => none) fails :diverged
+
+  for _ in 0..100 { _ = stalled.step(big_batch()) }
+  expect stalled.train(_ => Batch { inputs: [], targets: :values([]) }) fails :bad_batch(
+    100,
+    :empty,
+  )
+  expect stalled.train(_ => fail Unreadable {}) fails Unreadable {}
+  expect stalled.is_stalled()
+}
+
+// Some batches that overflow, and then perhaps one that doesn't. Many add up to about 100.
+data Stretch { skips: Skips, ends_clean: Bool, way: Way }
+
+table Skips | count: Size {
+  zero      | 0
+  one       | 1
+  two       | 2
+  half      | 50
+  almost    | 98
+  plenty    | 103
+}
+
+type Way = by_step | by_halves | by_train
+type Stretches = List<Stretch> where it.size <= 8
+
+test "a trainer stalls on 100 skips in a row at the floor, however its steps are taken" (
+  stretches: Stretches,
+) {
+  // At a learning rate of 0, the small batch is always applied, and the big one never is.
+  scaling = Scaling(each(0.5, 2.0), floor: 0.5, ceiling: 4.0, growth_interval: each(1, 2))
+  var trainer = Trainer(line(), Optimizer.sgd(0.0), scaling), by_hand = copy trainer, row = 0
+  for stretch in stretches {
+    batches = List.filled(stretch.skips.count, big_batch())
+      + List.filled(Int(stretch.ends_clean), small_batch())
+
+    for batch in batches {
+      was_at_floor = by_hand.scaler.scale == scaling.floor
+      row = if by_hand.step(batch).was_skipped and was_at_floor { row + 1 } else { 0 }
+      if row >= 100 and stretch.way is :by_train { break }
+    }
+
+    match stretch.way {
+      :by_step => for batch in batches { _ = trainer.step(batch) }
+      :by_halves => for batch in batches { _ = trainer.finish_step(trainer.begin_step(batch)) }
+      :by_train => {
+        (first, last) = (trainer.log.batch_count, by_hand.log.batch_count - 1)
+        if row >= 100 {
+          expect trainer.train(n => batches.get(n - first)) fails :stalled(last, _, _)
+        } else {
+          trainer.train(n => batches.get(n - first))
+        }
+      }
+    }
+
+    expect trainer.is_stalled() == (row >= 100) and trainer.log == by_hand.log
+  }
 }
 
 test "a failure's message says what's wrong, and where" {

@@ -18,6 +18,9 @@ pub type Network {
 }
   claim are_chained(@stages, @weights.size)
 
+// A TrainingError can hold one, and callers compare those.
+Network is Equal
+
 // A layer's position counts from 0.
 pub type BadNetwork = bad_input_shape | no_layers | bad_layer(position: Int, reason: BadLayer)
 

@@ -3,6 +3,9 @@ import json { Json }
 import ./scale { Scale }
 import ./scaler { Scaler, Scaling }
 
+// A run has stalled once this many steps in a row were skipped at the floor.
+const stall_length = 100
+
 // A step that was skipped, or changed the scale, or both. `batch` counts every batch from 0,
 // including the skipped ones. That step ran at the scale `before`, and the next one ran at `after`.
 pub data Event is Json { batch: Int, was_skipped: Bool, before: Scale, after: Scale }
@@ -122,9 +125,39 @@ pub spec fn RunLog.follows(
       == if was_skipped or before != after { earlier.events + [event] } else { earlier.events }
 }
 
+// Every skipped step is an event, so only the last events need looking at.
+internal fn RunLog.is_stalled(self) -> Bool {
+  claim result == @ends_in_stall()
+
+  for done in 0..stall_length {
+    invariant done <= @events.size and @skipped_at_floor_since(@batch_count - done)
+    invariant done == 0 or @events[@events.size - done].batch == @batch_count - done
+
+    (at, batch) = (@events.size - 1 - done, @batch_count - 1 - done)
+
+    // The events are in order, so no other one can be that batch's.
+    prove every i, other in @events {
+      if i > at { other.batch > batch }
+    }
+
+    event = @events.get(at) else return false
+    prove every i, other in @events {
+      if i < at { other.batch < event.batch }
+    }
+
+    if not (event.batch == batch and event.was_skipped and event.before == @scaling.floor) {
+      return false
+    }
+  }
+
+  true
+}
+
 // The last 100 steps all ran at the floor, and were all skipped.
-pub spec fn RunLog.ends_in_stall(self) -> Bool {
-  every batch in @batch_count - 100..@batch_count {
+pub spec fn RunLog.ends_in_stall(self) -> Bool { @skipped_at_floor_since(@batch_count - 100) }
+
+spec fn RunLog.skipped_at_floor_since(self, first: Int) -> Bool {
+  every batch in first..@batch_count {
     any event in @events {
       event.batch == batch and event.was_skipped and event.before == @scaling.floor
     }

@@ -44,13 +44,20 @@ pub unique type PendingStep {
 // The loss is from before the step. If the step was skipped, it may not be finite.
 pub data StepReport { loss: F64, was_skipped: Bool }
 
-pub type TrainingError = bad_batch(batch: Int, reason: BadBatch) | diverged
+pub type TrainingError =
+  | bad_batch(batch: Int, reason: BadBatch)
+  | diverged
+  // `batch` is the last step's number. The network and the log are the trainer's as they stood, and
+  // the weights are shared with it, so that a stall needs no memory for a copy of them.
+  | stalled(batch: Int, network: Frozen<Network>, log: RunLog)
 
 TrainingError is Shown {
   fn text(self) -> Text {
     match self {
       :bad_batch(batch, reason) => "batch {batch} was refused: {reason}"
       :diverged => "a weight grew too large for an F32, so the learning rate is far too high"
+      :stalled(batch, _, _) =>
+        "stalled at batch {batch}: lower the floor or the learning rate, or normalize the data"
     }
   }
 }
@@ -74,7 +81,8 @@ pub fn Trainer.new(take network: Network, optimizer: Optimizer, scaling: Scaling
 }
 
 // Takes a step for each batch, until the source returns none. The source is given the number of the
-// batch that's wanted, as the log counts them. If this fails, the steps before that are kept.
+// batch that's wanted, as the log counts them. It fails after any step that leaves the trainer
+// stalled, and another call then tries the next batch. Whatever fails, the steps so far are kept.
 pub fn Trainer.train<E>(edit self, source: fn(Int) -> Batch? fails E) fails TrainingError | E {
   spec first = old @log.batch_count
 
@@ -107,16 +115,33 @@ pub fn Trainer.train<E>(edit self, source: fn(Int) -> Batch? fails E) fails Trai
     every Trainer.step(left, _) returned _ { not left.log.ends_in_stall() }
   }
 
-  claim fails == (fetch failed _ or Trainer.step failed _ or @has_diverged())
+  claim fails == (fetch failed _ or Trainer.step failed _ or @has_diverged() or @is_stalled())
+
+  // It reports a stall exactly when that's all that's wrong, and gives back the whole run.
+  claim if not fetch failed _ {
+    (fails TrainingError.stalled(_, _, _))
+      == (not Trainer.step failed _ and not @has_diverged() and @log.ends_in_stall())
+  }
+
+  claim if not fetch failed _ and fails TrainingError.stalled(number, network, log) {
+    number == @log.batch_count - 1 and identical(network, @network) and log == @log
+  }
+
+  // Even if it starts out stalled, it only reports that once it has tried the next batch.
+  claim if @is_stalled() and not fetch failed _ { Trainer.step called or last fetch returned none }
 
   while fetch(source, @log.batch_count) is some(next) {
     report = @step(next) catch reason { fail TrainingError.bad_batch(@log.batch_count, reason) }
 
     // No scale can mend an infinite weight, so there's no use in skipping all the other batches.
     if report.was_skipped and @has_diverged() { break }
+    if @is_stalled() { break }
   }
 
   if @has_diverged() { fail TrainingError.diverged }
+  if @is_stalled() {
+    fail TrainingError.stalled(@log.batch_count - 1, @network, @log)
+  }
 }
 
 // A claim can't name a parameter's calls, so it names this function's.
@@ -143,6 +168,13 @@ pub fn Trainer.has_diverged(self) -> Bool {
   claim result == any weight in @network.weights { not weight.is_finite() }
 
   batch.find_not_finite(@network.weights) is not none
+}
+
+// Whether the last 100 steps all ran at the floor and were all skipped. An applied step ends that.
+pub fn Trainer.is_stalled(self) -> Bool {
+  claim result == @log.ends_in_stall()
+
+  @log.is_stalled()
 }
 
 // Trains on one batch.
