@@ -57,6 +57,66 @@ test "so are a large network's, and a large batch's" {
   expect_plain_gradients(samples.large_designs()[0], 100, 10, 2)
 }
 
+// A long sum's terms: one of 8192, and many that are around the least that an F32 can add to it.
+// Each addition then rounds the same way, and by as much as it can.
+data Terms { count: TermCount, small: Sixteenths, large_at: u16, alternates: Bool }
+
+type TermCount = Int where 1 <= it <= 60_000
+type Sixteenths = Int where -32 <= it <= 32
+
+fn Terms.halves(self, count: Size) -> List<F16> {
+  List.filled_by(
+    count,
+    i => F16.from_f64(
+      if i == @large_at % count {
+        8192.0
+      } else if @alternates and i % 3 == 0 {
+        -F64(@small) / 16_384.0
+      } else {
+        F64(@small) / 16_384.0
+      }
+    ),
+  )
+}
+
+// The terms are `factor` times each of the deltas. An F64 adds these up exactly.
+fn expect_accurate(stored: F16, factor: F64, deltas: [F16]) {
+  var exact = 0.0, sizes = 0.0
+  for term in deltas {
+    exact += factor * F64(term.to_f32())
+    sizes += (factor * F64(term.to_f32())).abs()
+  }
+
+  (low, high) = (F16.from_f64(exact - 0.002 * sizes), F16.from_f64(exact + 0.002 * sizes))
+  expect low.to_f32() <= stored.to_f32() <= high.to_f32()
+}
+
+test "a weight's and a bias's gradient are within 0.2%, however many terms they have" (
+  terms: Terms,
+) {
+  set_time_limit(120s)
+
+  (examples, width) = each((2 * terms.count, 1), (2, terms.count))
+  stage = Stage(Layer.conv1d(1, 1), Shape { width, channels: 1 }, 0)
+  deltas = terms.halves(examples * width)
+  var stored = gradients.zeros(2)
+  store_gradients(stage, List.filled(deltas.size, F32(0.5)), deltas, edit stored)
+  expect_accurate(stored[0], 0.5, deltas)
+  expect_accurate(stored[1], 1.0, deltas)
+}
+
+test "so is the gradient that's passed back to an earlier layer" (terms: Terms) {
+  set_time_limit(120s)
+
+  // Each of the outputs sees the one input.
+  layer = each(Layer.dense(2 * terms.count), Layer.conv1d(2, terms.count, padding: terms.count - 1))
+
+  stage = Stage(layer, Shape { channels: 1 }, 0)
+  deltas = terms.halves(stage.output_size())
+  weights = List.filled(stage.weight_count(), F32(0.5))
+  expect_accurate(earlier_deltas(stage, weights, deltas, [1.0], :identity)[0], 0.5, deltas)
+}
+
 // How many multiply-adds the backward pass makes along an axis, for each of the forward pass's.
 fn backward_work(axis: Axis) -> F64 {
   work = phases(axis).sum(phase => phase.axis.outputs * phase.axis.taps)
