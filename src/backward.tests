@@ -117,6 +117,45 @@ test "so is the gradient that's passed back to an earlier layer" (terms: Terms) 
   expect_accurate(earlier_deltas(stage, weights, deltas, [1.0], :identity)[0], 0.5, deltas)
 }
 
+// One F32 sum of these is exactly 0, since it loses all the small terms. If it's split anywhere but
+// next to an end, it keeps some.
+fn cancelling_terms(count: Size) -> List<F16> {
+  List.filled_by(
+    count,
+    i => F16.from_f32(
+      if i == 0 { 8192.0 } else if i == count - 1 { -8192.0 } else { 1.0 / 8192.0 }
+    ),
+  )
+}
+
+test "a sum of 16,384 terms is still one F32 sum, so that older runs replay" {
+  deltas = cancelling_terms(16_384)
+  var stored = gradients.zeros(2)
+  line = Stage(Layer.dense(1), Shape { channels: 1 }, 0)
+  store_gradients(line, List.filled(deltas.size, F32(1)), deltas, edit stored)
+  expect stored == gradients.zeros(2)
+
+  // Inputs 2 and 3 of the convolution reach both of its outputs. Their phase adds 8,192 zeros.
+  (layer, width, at) = each((Layer.dense(16_384), 1, 0), (Layer.conv1d(8192, 4), 5, each(2, 3)))
+  stage = Stage(layer, Shape { width, channels: 1 }, 0)
+  (weights, inputs) = (List.filled(stage.weight_count(), F32(1)), List.filled(width, F32(1)))
+  expect earlier_deltas(stage, weights, deltas, inputs, :identity)[at].to_f32() == 0.0
+}
+
+test "an overflow shows wherever it is in a long sum, and so does a total that's too large" {
+  line = Stage(Layer.dense(1), Shape { channels: 1 }, 0)
+  inputs = List.filled(40_000, F32(1))
+  var deltas = gradients.zeros(inputs.size), stored = gradients.zeros(2)
+  if each(true, false) {
+    deltas[each(0, 20_000, 39_999)] = F16.from_f32(each(1e9, -1e9, F32.nan()))
+  } else {
+    deltas.fill(F16.from_f32(each(1.75, -1.75)))
+  }
+
+  store_gradients(line, inputs, deltas, edit stored)
+  expect stored.all(gradient => gradients.has_overflow([gradient]))
+}
+
 // How many multiply-adds the backward pass makes along an axis, for each of the forward pass's.
 fn backward_work(axis: Axis) -> F64 {
   work = phases(axis).sum(phase => phase.axis.outputs * phase.axis.taps)

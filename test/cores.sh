@@ -1,6 +1,6 @@
 #!/bin/sh
 # Stet tests run on one thread, so this trains the benchmark's networks in an optimized build, and
-# checks that one core and several give the same weights.
+# checks that one core and several give the same weights, and those that they always have.
 set -e
 
 work=$(mktemp -d)
@@ -12,5 +12,5 @@ for cores in 1 4; do
   grep -o '100 of 100 applied, checksum .*' "$work/report" > "$work/$cores"
 done
 
-test "$(wc -l < "$work/1")" -eq 3
+test "$(grep -o '[0-9a-f]*$' "$work/1" | tr '\n' ' ')" = '364b8a7a 0866df8f 5a7e91d5 '
 cmp "$work/1" "$work/4"
