@@ -5,9 +5,6 @@
   from the mean square, and only epsilon then limits the move: with an epsilon of 1e-30, a gradient
   of 2e-25 moves its weight by 200,000 times the learning rate. The default, 1e-8, is safe. Refusing
   those below 1e-15 would also turn away callers whose gradients are never that small.
-- **Are F32 sums enough for a very large batch?** A weight's gradient is one sum over every example
-  and position. With equal terms it's off by 0.1% for a million of them, 2% for 4 million and 29% for
-  40 million. Summing in parts would mend that, and change the last bits of other runs.
 
 ## Rules that must always hold
 1. A step in which any gradient overflowed never reaches my weights, and every other step does.
@@ -24,6 +21,8 @@
 8. `train` and `Trainer.train` never succeed with a stalled trainer, and never report a stall when
    there's none. A trainer is stalled while its last 100 steps all ran at the floor and were skipped.
 9. A stall loses nothing: I get the weights from the last applied step, and a log of every step.
+10. A larger batch never makes a gradient's sum drift by more than 0.2% of the sum of its terms'
+    sizes, and never hides an overflow.
 
 ## Other rules
 - The floor wins over halving. A step that overflows there is skipped and logged, the count of clean
@@ -37,6 +36,8 @@
 - A NaN gradient counts as an overflow. A gradient that rounds to zero doesn't.
 - A sum that overflows an F32 in the forward pass only skips the step if it reaches a gradient. A
   tanh turns it into 1 or -1, and a ReLU turns a negative one into 0.
+- A sum of up to 16,416 terms is one F32 sum. A longer one, in the forward pass too, is made in parts
+  of that size, which are added up in an F64. A replay depends on that size.
 - The step that doubles the scale is applied, and is unscaled by the scale that it ran at.
 - The step counter, which Adam's bias correction uses, counts applied steps. The log and the batch
   source count all batches, from 0.

@@ -57,14 +57,18 @@ number, the weights and the whole log. Lower the floor or the learning rate, or 
 Calling `Trainer.train` again tries the next batch, and an applied step ends the stall. `step` and
 `finish_step` never fail for one, so ask `trainer.is_stalled()`.
 
+However large the batch, adding up a gradient is off by at most 0.2% of the sum of its terms' sizes.
+But each example's share of the mean is stored as a half float too, so a larger batch needs a larger
+scale to keep those from vanishing.
+
 To replay a run, call `train` again with the same starting network, batches and optimizer, and the
 log's `scaling`. The weights and the log come out the same to the last bit.
 
 ## Memory and speed
 A weight takes 4 bytes and its gradient 2. Momentum adds 4 and Adam adds 8. A step also holds the
 batch's activations in full precision, two layers' gradients as half floats, the sums of one layer's
-biases, and under 1 MB of scratch space. bench/main.stet gave these times for a step with Adam and a
-batch of 32, on a 2.1 GHz Xeon:
+biases, and under 1 MB of scratch space, or 1.5 MB if a sum has more than 16,384 terms.
+bench/main.stet gave these times for a step with Adam and a batch of 32, on a 2.1 GHz Xeon:
 
 | Network | Weights | One core | Four cores | Peak memory |
 |-|-:|-:|-:|-:|
@@ -119,8 +123,10 @@ batch of 32, on a 2.1 GHz Xeon:
 - `unscaled_gradient` panics on a weight that the network doesn't have.
 
 ## What's only tested
-- The values of the outputs and the gradients, which match a plain version exactly, and the slopes
-  that nudging each weight shows. The losses, and the starting weights.
+- The values of the outputs and the gradients, which match a plain version exactly where no sum is
+  long, and the slopes that nudging each weight shows. The losses, and the starting weights.
+- That a long sum stays within 0.2%, up to 100 million terms, and that one of up to 16,384 terms is a
+  single F32 sum.
 - That the update formulas are SGD's and Adam's, and use the settings that you gave. Adam's isn't
   accurate if epsilon and the gradients are both below about 1e-15.
 - That a step reports its batch's loss, and that `unscaled_gradient` gives what the optimizer gets.

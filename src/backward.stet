@@ -130,7 +130,7 @@ simd fn fill_deltas(activation: Activation, outputs: [F32], sums: [F32], edit de
   for i in 0..sums.size { deltas[i] = delta(activation, outputs[i], sums[i]) }
 }
 
-// Each gradient is summed over the whole batch before it's rounded, so it's rounded only once.
+// Each gradient is summed over the whole batch before it's rounded to a half float.
 fn store_gradients(stage: Stage, inputs: [F32], deltas: [F16], edit stored: [F16]) {
   proved require are_for(stage, inputs, deltas), stage.end_weight() <= stored.size
 
@@ -193,6 +193,9 @@ spec fn Phase.lies_in(self, forward_axis: Axis) -> Bool {
     and (@axis.taps - 1) * stride <= @last_tap < taps
     and @axis.padding.abs() <= outputs + taps
 }
+
+// The most outputs that one of its inputs reaches. Its other taps only meet padding.
+fn Phase.max_reach(self) -> Size { min(@axis.taps, @axis.inputs) }
 
 fn phases(forward_axis: Axis) -> List<Phase> {
   proved require is_fitted(forward_axis)
@@ -291,6 +294,7 @@ fn earlier_deltas(
           rows: examples * patches.positions(),
           depth: patches.patch_size(),
           columns: channels,
+          max_terms: down.max_reach() * across.max_reach() * stage.filters,
         },
         :by_rows,
         (row, from, edit piece) => patches.read_piece(

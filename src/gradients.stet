@@ -1,5 +1,6 @@
 // Scaled gradients, which are kept as half floats.
 import half { F16 }
+import ./long_sums { part_size }
 import ./scale { Scale }
 
 // A half float whose exponent bits are all set is an infinity or a NaN.
@@ -31,14 +32,22 @@ pub simd fn sum_columns(matrix: [F16], edit totals: [F16]) {
   // No overflow is lost, even where two of them cancel.
   claim if are_finite(totals) { are_finite(matrix) }
 
+  rows = matrix.size / totals.size
+  is_long = rows > part_size
   var sums = List.filled(totals.size, F32(0))
-  for row in 0..matrix.size / totals.size {
+  var earlier_parts = List.filled(if is_long { totals.size } else { 0 }, 0.0)
+  for row in 0..rows {
     invariant sums.size == totals.size
-    invariant if sums.all(sum => sum.is_finite()) { are_finite(matrix[..row * totals.size]) }
+      and earlier_parts.size == if is_long { totals.size } else { 0 }
+    invariant if sums.all(sum => sum.is_finite()) and earlier_parts.all(sum => sum.is_finite()) {
+      are_finite(matrix[..row * totals.size])
+    }
 
+    if is_long and row % part_size == 0 { long_sums.end_part(edit sums, edit earlier_parts) }
     add_row(matrix.chunk(row, totals.size), edit sums)
   }
 
+  if is_long { long_sums.finish(edit sums, earlier_parts) }
   narrow(sums, edit totals)
   prove every i in 0..sums.size {
     if not sums[i].is_finite() { not is_finite(totals[i]) }

@@ -34,6 +34,14 @@ test "an overflow is found wherever it is" {
   expect has_overflow(halves)
 }
 
+test "each column of a long matrix has its own sum" {
+  rows = each(part_size, part_size + 1, 2 * part_size + 100)
+  matrix = List.filled_by(3 * rows, i => F16.from_f32(F32(i % 3 - 1) / 2.0))
+  var totals = zeros(3)
+  sum_columns(matrix, edit totals)
+  expect totals == [-0.5, 0.0, 0.5].map(term => F16.from_f64(term * F64(rows)))
+}
+
 test "storing rounds to the nearest half float, and overflows from 65,520" {
   var halves = zeros(5), values = List.filled(5, F32(0))
   narrow([2049.0, 2051.0, 1e-8, 65519.996, -65520.0], edit halves)

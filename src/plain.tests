@@ -1,5 +1,6 @@
 // A slow and obvious network, which the real one has to match to the last bit. It works on one
 // number at a time, and shares only the caller's description of the layers with the real one.
+// It only holds for sums of up to 16,384 terms. backward.tests checks the longer ones.
 import half { F16 }
 import ./batch { Batch }
 import ./layer { Activation, Layer, Shape, Window }

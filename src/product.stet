@@ -4,11 +4,16 @@
 // and take each finished piece away, so a convolution's patches are never laid out in memory, and a
 // gradient is only in full precision while its block is being summed.
 //
-// Each item of a product is one chain of fused multiply-adds, from zero and in order. So the result
-// doesn't depend on the size of the blocks, on the processor or on the number of cores.
+// Each item of a product is one chain of fused multiply-adds, from zero and in order, or one for
+// each part of a long sum. So the result doesn't depend on the processor or on the number of cores.
+
+import ./long_sums { part_size }
 
 // A workspace's three blocks take 108 KB, which fits in the cache of a small board.
 const block_size = 96
+
+// A part of a long sum ends where a block does.
+expect part_size % block_size == 0
 
 // How many blocks may be summed at once, on several cores. Each needs a workspace.
 const max_wave_size = 8
@@ -28,8 +33,9 @@ const empty_block: Block = [[0.0; block_size]; block_size]
 
 data Workspace { left: Block = empty_block, right: Block = empty_block, sums: Block = empty_block }
 
-// The left matrix is `rows` by `depth`, and the right one is `depth` by `columns`.
-pub data Sizes { rows: Size, depth: Size, columns: Size }
+// The left matrix is `rows` by `depth`, and the right one is `depth` by `columns`. If the left
+// one's rows are filled out with zeros, `max_terms` is the most other items that a row has.
+pub data Sizes { rows: Size, depth: Size, columns: Size, max_terms: Int? = none }
 
 // How a matrix is read. A transposed one is asked for pieces of its columns.
 pub type Layout = by_rows | transposed
@@ -50,6 +56,7 @@ pub fn multiply(
   blocks = sizes.rows.ceil_div(block_size) * sizes.columns.ceil_div(block_size)
   is_worth_sharing = sizes.depth >= min_shared_work / (block_size * extent(0, sizes.columns))
   wave_size = if is_worth_sharing { max_wave_size } else { 1 }
+  is_long = (sizes.max_terms else sizes.depth) > part_size
 
   // The blocks of a wave are summed side by side, and then written one after another.
   var workspaces = List.filled_by(min(blocks, wave_size), _ => Workspace {})
@@ -58,11 +65,22 @@ pub fn multiply(
     workspaces[..count].parallel_each((i, edit space) => {
       Place { row, rows, column, columns } = place_of(first + i, sizes)
       for r in 0..rows { space.sums[r][..columns].fill(0.0) }
+      var totals = List.filled(if is_long { rows } else { 0 }, [0.0; block_size])
       for inner in 0..sizes.depth by block_size {
+        if inner % part_size == 0 {
+          for r, edit total in totals {
+            long_sums.end_part(edit space.sums[r][..columns], edit total[..columns])
+          }
+        }
+
         depth = extent(inner, sizes.depth)
         load(edit space.left, left_layout, read_left, row, rows, inner, depth)
         load(edit space.right, right_layout, read_right, inner, depth, column, columns)
         add_product(space.left, space.right, edit space.sums, rows, depth, columns)
+      }
+
+      for r, total in totals {
+        long_sums.finish(edit space.sums[r][..columns], total[..columns])
       }
     })
 

@@ -55,6 +55,19 @@ test "so is each item of a product that takes more than one wave" {
   expect_plain_product(Sizes { rows: 300, depth: 30, columns: 200 })
 }
 
+test "each item of a long product is its own sum, in every block" {
+  set_time_limit(120s)
+
+  // Every sum is of whole numbers and less than 2^24, so nothing is rounded.
+  (rows, columns) = each((98, 1), (2, 98))
+  depth = each(part_size + 1, 2 * part_size, 2 * part_size + 100)
+  left = List.filled_by(rows, row => List.filled(depth, F32(row % 5 + 1)))
+  right = List.filled(depth, List.filled_by(columns, column => F32(column + 1)))
+  for at, item in written(Sizes { rows, depth, columns }, left, right, [:by_rows, :by_rows]) {
+    expect item == [F32(depth * (at / columns % 5 + 1) * (at % columns + 1))]
+  }
+}
+
 test "an infinity in one block doesn't leak into the next" {
   var left = List.filled(97, List.filled(97, F32(1))), right = copy left
   left[1][1] = F32.infinity()
