@@ -85,6 +85,11 @@ test "with betas of 0, Adam moves by the learning rate, even after a far larger 
   expect weight.is_near(0.75, 1e-4)
 }
 
+test "Adam's epsilon has to be at least 1e-15" {
+  expect Optimizer.adam(epsilon: each(1e-30, 9e-16, 0.0)) fails :bad_epsilon
+  expect Optimizer.adam(epsilon: each(1e-15, 1e-8)) succeeds
+}
+
 test "Adam stays finite on the largest gradients that can survive" {
   largest = 65504.0 * Scale { exponent: scale.min_exponent }.reciprocal()
   adam = Optimizer.adam(beta1: each(0.0, 0.9), beta2: each(0.0, 0.3, 0.999, 0.99999994))
