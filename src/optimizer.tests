@@ -85,6 +85,25 @@ test "with betas of 0, Adam moves by the learning rate, even after a far larger 
   expect weight.is_near(0.75, 1e-4)
 }
 
+// In the paper, a steady gradient `g` moves its weight by `g / (g + epsilon)` of the learning rate.
+test "with any settings that Adam accepts, a steady gradient moves by at most the learning rate" (
+  gradient: Gradient,
+  beta1: Beta,
+  beta2: Beta,
+) {
+  epsilon = F32(10.0.powi(-each(0..=45)))
+  adam = Optimizer.adam(1.0, beta1.value, beta2.value, epsilon) catch :bad_epsilon { return }
+  stored = F16.from_f64(F64(gradient.digits) / 2.0.powi(gradient.shift))
+  for exponent in scale.min_exponent..=scale.max_exponent {
+    var moments = adam.starting_moments(1)
+    for step in 1..=3 {
+      var weights = [F32(0)]
+      adam.update(edit weights, edit moments, [stored], Scale { exponent }, step)
+      expect weights[0].abs() <= 1.00001
+    }
+  }
+}
+
 test "Adam's epsilon has to be at least 1e-15" {
   expect Optimizer.adam(epsilon: each(1e-30, 9e-16, 0.0)) fails :bad_epsilon
   expect Optimizer.adam(epsilon: each(1e-15, 1e-8)) succeeds
