@@ -1,11 +1,5 @@
 # Notes
 
-## Open questions about the spec
-- **Should Adam refuse a tiny epsilon?** It takes any above 0. A gradient below about 1e-17 is lost
-  from the mean square, and only epsilon then limits the move: with an epsilon of 1e-30, a gradient
-  of 2e-25 moves its weight by 200,000 times the learning rate. The default, 1e-8, is safe. Refusing
-  those below 1e-15 would also turn away callers whose gradients are never that small.
-
 ## Rules that must always hold
 1. A step in which any gradient overflowed never reaches my weights, and every other step does.
 2. A skipped step leaves my weights, optimizer moments and step counter exactly as they were, and

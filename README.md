@@ -41,7 +41,7 @@ To run it: `stet build demo/main.stet -o tmp/demo && tmp/demo`.
 | Shape | `Shape { height, width, channels }`, stored row by row with each position's channels together. Height and width default to 1. |
 | Layer | `Layer.dense(units, activation)`, and `Layer.conv1d` or `conv2d(filters, kernel, activation, stride, padding)`. `Layer.conv` takes a `Window` for each axis. An activation is `:identity`, `:relu` or `:tanh`. |
 | Batch | `Batch { inputs, targets }`, with one example after another. `:classes(…)` targets train by softmax cross-entropy, and `:values(…)` by mean squared error. |
-| Optimizer | `Optimizer.sgd(learning_rate, momentum)` or `Optimizer.adam(learning_rate, beta1, beta2, epsilon)`. |
+| Optimizer | `Optimizer.sgd(learning_rate, momentum)` or `Optimizer.adam(learning_rate, beta1, beta2, epsilon)`. An epsilon below 1e-15 is refused. |
 | Scaling | `Scaling(start, floor, ceiling, growth_interval)`. The last three default to 1, 2^24 and 2000. A scale is a power of two from 2^-48 to 2^125. |
 | RunLog | `events`, `batch_count`, `scaling`, `scale_at(batch)` and `first_difference(other)`. It reads and writes as JSON. |
 | Trainer | `Trainer(network, optimizer, scaling)`, to see each `step(batch)`'s loss, or to `train(source)` in stages and keep the progress if a batch is refused. `into_network()` ends it without copying the weights. |
@@ -127,8 +127,9 @@ bench/main.stet gave these times for a step with Adam and a batch of 32, on a 2.
   long, and the slopes that nudging each weight shows. The losses, and the starting weights.
 - That a long sum stays within 0.2%, up to 100 million terms, and that one of up to 16,384 terms is a
   single F32 sum.
-- That the update formulas are SGD's and Adam's, and use the settings that you gave. Adam's isn't
-  accurate if epsilon and the gradients are both below about 1e-15.
+- That the update formulas are SGD's and Adam's, and use the settings that you gave. A steady gradient
+  never makes Adam move a weight by more than the learning rate, though the move can be off from the
+  paper's if epsilon is near its limit and the gradient is smaller still.
 - That a step reports its batch's loss, and that `unscaled_gradient` gives what the optimizer gets.
 - That along each axis, passing gradients back through a convolution takes at most twice the
   multiplications of its forward pass.

@@ -254,5 +254,5 @@ test "a failure's message says what's wrong, and where" {
   expect "{BadBatch.wrong_target_count(4, 3)}" == "the batch needs 4 targets, and has 3"
   expect "{BadWeights.wrong_count(4, 3)}" == "the network has 4 weights, and not 3"
   expect "{BadScaling.bad_floor}" == "the floor has to be a power of two from 2^-48 to 2^125"
-  expect "{BadOptimizer.bad_epsilon}" == "epsilon has to be finite and more than 0"
+  expect "{BadOptimizer.bad_epsilon}" == "epsilon has to be finite and at least 1e-15"
 }

@@ -10,6 +10,10 @@ import ./scale { Scale }
 // How many weights one core updates at a time.
 const part_size = 1 << 16
 
+// A gradient much below this is lost from Adam's mean square, which is too small for an F32. Only
+// epsilon then limits the weight's move.
+const min_epsilon: F32 = 1e-15
+
 // Stochastic gradient descent. Each step sets a weight's velocity to `momentum * velocity +
 // gradient`, and takes `learning_rate * velocity` from the weight.
 data Sgd { learning_rate: F32, momentum: F32 }
@@ -29,7 +33,7 @@ BadOptimizer is Shown {
       :bad_learning_rate => "the learning rate has to be finite, and can't be negative"
       :bad_momentum => "the momentum has to be at least 0 and less than 1"
       :bad_beta => "each beta has to be at least 0 and less than 1"
-      :bad_epsilon => "epsilon has to be finite and more than 0"
+      :bad_epsilon => "epsilon has to be finite and at least {min_epsilon}"
     }
   }
 }
@@ -48,7 +52,7 @@ pub fn Optimizer.adam(
 ) -> Optimizer fails BadOptimizer {
   if not is_learning_rate(learning_rate) { fail :bad_learning_rate }
   if not (is_decay(beta1) and is_decay(beta2)) { fail :bad_beta }
-  if not (epsilon.is_finite() and epsilon > 0.0) { fail :bad_epsilon }
+  if not (epsilon.is_finite() and epsilon >= min_epsilon) { fail :bad_epsilon }
   Optimizer { method: :adam(Adam { learning_rate, beta1, beta2, epsilon }) }
 }
 
