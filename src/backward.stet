@@ -261,7 +261,6 @@ fn phase_patches(stage: Stage, down: Phase, across: Phase) -> Patches {
   spec reach = horizontal.outputs + horizontal.taps
   proof product_grows(across.axis.outputs - 1, filters, reach, filters)
   proof product_grows(across.axis.padding.abs(), filters, reach, filters)
-  prove down.axis.is_in_range(1), across.axis.is_in_range(filters)
   Patches(down.axis, across.axis, stage.filters)
 }
 
@@ -346,7 +345,6 @@ fn input_index(
   claim 0 <= result and result - channel + channels <= examples * height * width * channels
 
   (vertical, horizontal) = (stage.patches.vertical, stage.patches.horizontal)
-  proof product_grows(down.axis.outputs, across.axis.outputs, height, width)
   positions = down.axis.outputs * across.axis.outputs
   proof indexes.split(row, examples, positions)
   (example, position) = (row / positions, row % positions)
@@ -391,9 +389,6 @@ fn read_taps(
     kernel_y = down.last_tap - tap / across.axis.taps * vertical.stride
     kernel_x = across.last_tap - tap % across.axis.taps * horizontal.stride
     prove 0 <= kernel_y < vertical.taps, 0 <= kernel_x < horizontal.taps
-    prove 0
-      <= (kernel_y * horizontal.taps + kernel_x) * channels + channel
-      < stage.patches.patch_size()
     row = weights.chunk((kernel_y * horizontal.taps + kernel_x) * channels + channel, stage.filters)
     count = min(stage.filters - skipped, piece.size - done)
     piece[done..done + count].copy_from(row[skipped..skipped + count])

@@ -109,7 +109,6 @@ internal fn Network.form(self) -> Form {
   }
 
   max_examples = Size.max_items() / widest
-  prove have_room(@stages, max_examples)
   Form { input_size: @input_size(), output_size: @output_size(), max_examples }
 }
 

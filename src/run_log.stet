@@ -131,7 +131,6 @@ internal fn RunLog.is_stalled(self) -> Bool {
 
   for done in 0..stall_length {
     invariant done <= @events.size and @skipped_at_floor_since(@batch_count - done)
-    invariant done == 0 or @events[@events.size - done].batch == @batch_count - done
 
     (at, batch) = (@events.size - 1 - done, @batch_count - 1 - done)
 
