@@ -12,11 +12,15 @@
    same log and weights again.
 7. The gradients are those of my network's loss, rounded only by the arithmetic and by being stored
    as half floats.
-8. `train` and `Trainer.train` never succeed with a stalled trainer, and never report a stall when
+8. No run, with or without checkpoints, succeeds with a stalled trainer, or reports a stall when
    there's none. A trainer is stalled while its last 100 steps all ran at the floor and were skipped.
 9. A stall loses nothing: I get the weights from the last applied step, and a log of every step.
 10. A larger batch never makes a gradient's sum drift by more than 0.2% of the sum of its terms'
     sizes, and never hides an overflow.
+11. However often a run is stopped and resumed, its weights and log are those of the unbroken run, to
+    the last bit.
+12. A crash, a failed save or a diverged run never costs me my last good checkpoint.
+13. An opened trainer keeps every rule that any other does.
 
 ## Other rules
 - The floor wins over halving. A step that overflows there is skipped and logged, the count of clean
@@ -54,3 +58,19 @@
 - A pending step can't be discarded, even one that `can_finish` refuses. A copy of the trainer from
   when it began can still finish it.
 - A saved log that no run could have left is refused when it's read.
+- The same trainer always gives the same checkpoint. It has 4 bytes for each weight and moment, and at
+  most 1 KB more, plus 100 for each layer and logged event.
+- A checkpoint that no trainer could have left is refused as damaged, even by `Network.open`. That's
+  one with a setting or a layer that would be refused, a log that breaks a rule, or a scale or a count
+  that disagrees with the log. So is one with a weight or a moment that isn't finite, a subnormal
+  moment, a negative mean square, or a weight or a moment that moved before any step was applied.
+- So is one of more than 2^62 batches, which no run lives to reach, since its counts could overflow.
+- A checkpoint whose version number was changed is damaged, and not of an unknown version.
+- A run only starts afresh if nothing at all has the checkpoint's name. An empty file, a folder or a
+  link that leads nowhere is refused.
+- A run compares the input's shape and the layers as I wrote them, even where two ways of writing
+  them work out the same. It compares weights and settings by their bits, so -0 isn't 0.
+- A checkpoint that's damaged is refused as that, even if it's also another run's.
+- A run saves when it ends even if it took no step since its last save. A run that has diverged fails
+  as diverged there, even if its source failed or its batch was refused.
+- Nothing keeps two runs from using one checkpoint at once. Each save is whole, and the last one wins.
