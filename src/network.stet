@@ -10,7 +10,12 @@ import ./optimizer { Moments, Optimizer, Values }
 import ./scale { Scale }
 import ./stage { BadLayer, Stage, are_chained, count_of, have_room, is_shape, size_of }
 
+// A network's input and layers as the caller gave them. Stages say less, since a dense layer is the
+// same whatever its input's shape.
+internal data Architecture { input: Shape, layers: List<Layer> }
+
 pub type Network {
+  internal readonly architecture: Architecture,
   internal readonly stages: List<Stage>,
   // Each layer's weights in turn, ordered by kernel row, kernel column, input channel and then
   // output channel, and followed by that layer's biases.
@@ -19,7 +24,9 @@ pub type Network {
   claim are_chained(@stages, @weights.size)
 
 // A TrainingError can hold one, and callers compare those.
-Network is Equal
+Network is Equal {
+  fn equals(self, other: Network) -> Bool { @stages == other.stages and @weights == other.weights }
+}
 
 // A layer's position counts from 0.
 pub type BadNetwork = bad_input_shape | no_layers | bad_layer(position: Int, reason: BadLayer)
@@ -49,13 +56,28 @@ BadWeights is Shown {
 pub fn Network.new(input: Shape, layers: [Layer], seed: Int = 0) -> Network fails BadNetwork {
   claim never panics
 
-  Shape { height, width, channels } = input
+  architecture = Architecture { input, layers: copy layers }
+  (stages, weight_count) = architecture.fit()
+  var weights = List.filled(weight_count, F32(0)), rng = random.new(seed)
+  for stage in stages {
+    randomize(stage, edit weights[stage.first_weight..], edit rng)
+  }
+
+  Network { architecture, stages, weights }
+}
+
+// Fits each layer to the one before it. Returns the stages, and how many weights they have.
+internal fn Architecture.fit(self) -> (List<Stage>, Size) fails BadNetwork {
+  claim never panics
+  claim if succeeds { are_chained(result.0, result.1) }
+
+  Shape { height, width, channels } = @input
   if height < 1 or width < 1 or channels < 1 { fail :bad_input_shape }
   if count_of(height, width, channels) is none { fail :bad_input_shape }
-  if layers.is_empty() { fail :no_layers }
+  if @layers.is_empty() { fail :no_layers }
 
-  var stages = List<Stage>(), shape = input, weight_count: Size = 0
-  for position, layer in layers {
+  var stages = List<Stage>(), shape = @input, weight_count: Size = 0
+  for position, layer in @layers {
     invariant stages.size == position and is_shape(shape)
     invariant if position == 0 {
       weight_count == 0
@@ -69,12 +91,7 @@ pub fn Network.new(input: Shape, layers: [Layer], seed: Int = 0) -> Network fail
     stages.push(stage)
   }
 
-  var weights = List.filled(weight_count, F32(0)), rng = random.new(seed)
-  for stage in stages {
-    randomize(stage, edit weights[stage.first_weight..], edit rng)
-  }
-
-  Network { stages, weights }
+  (stages, weight_count)
 }
 
 // Draws uniform weights that keep a signal's variance steady from layer to layer (He's rule for a
@@ -138,9 +155,9 @@ pub fn Network.predict(self, inputs: [F32]) -> List<F32> fails BadInputs {
   outputs
 }
 
-// Whether both have the same layers and the same weights, to the last bit.
+// Whether both have the same stages and the same weights, to the last bit.
 internal fn Network.is_identical_to(self, other: Network) -> Bool {
-  claim result == identical(self, other)
+  claim result == (@stages == other.stages and identical(@weights, other.weights))
 
   @stages == other.stages and have_same_bits(@weights, other.weights)
 }
@@ -168,7 +185,8 @@ internal fn Network.update(
   proved require gradients.are_finite(stored)
   proved require stored.size == @weights.size, optimizer.fits(moments, @weights.size)
 
-  claim @stages == old @stages and optimizer.fits(moments, @weights.size)
+  claim @architecture == old @architecture and @stages == old @stages
+  claim optimizer.fits(moments, @weights.size)
   claim optimizer.has_updated(
     Values.of(old @weights, old moments),
     Values.of(@weights, moments),

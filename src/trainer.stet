@@ -4,6 +4,7 @@ import ./backward
 import ./batch { BadBatch, Batch }
 import ./gradients
 import ./network { Network }
+import ./numbers
 import ./optimizer { Moments, Optimizer, Values }
 import ./run_log { RunLog }
 import ./scale { Scale }
@@ -12,6 +13,8 @@ import ./scaler { Scaler, Scaling }
 pub type Trainer {
   // It holds the master weights, which a pending step shares without copying them.
   pub readonly network: Frozen<Network>,
+  // The checksum of the weights that it started with, which tells its run from another.
+  starting_checksum: u64,
   optimizer: Optimizer,
   pub readonly moments: Moments,
   // The step counter, which only counts the steps that were applied.
@@ -64,14 +67,17 @@ TrainingError is Shown {
 
 pub fn Trainer.new(take network: Network, optimizer: Optimizer, scaling: Scaling) -> Trainer {
   claim identical(result.network.value, old network) and result.applied_steps == 0
+  claim result.starting_checksum == numbers.checksum(old network.weights)
   claim identical(result.optimizer, optimizer)
   claim every moment in result.moments.first + result.moments.second { moment == 0.0 }
   claim result.scaler.scaling == scaling and result.scaler.clean_steps == 0
   claim result.scaler.scale == scaling.start and result.log.batch_count == 0
 
   moments = optimizer.starting_moments(network.weights.size)
+  starting_checksum = numbers.checksum(network.weights)
   Trainer {
     network: Frozen.of(network),
+    starting_checksum,
     optimizer,
     moments,
     applied_steps: 0,
@@ -226,7 +232,8 @@ pub fn Trainer.can_finish(self, pending: PendingStep) -> Bool {
 pub spec fn Trainer.is_source_of(self, pending: PendingStep) -> Bool {
   pending.batch == @log.batch_count
     and pending.scale == @scaler.scale
-    and identical(pending.network.value, @network.value)
+    and pending.network.stages == @network.stages
+    and identical(pending.network.weights, @network.weights)
 }
 
 // Applies the step, or skips it if any of its gradients overflowed. It panics unless `can_finish`.
@@ -282,6 +289,7 @@ pub spec fn Trainer.gradients_for(self, batch: Batch) -> [F16] {
 pub spec fn Trainer.follows(self, before: Trainer, stored: [F16]) -> Bool {
   was_skipped = not gradients.are_finite(stored)
   @log.follows(before.log, was_skipped, before.scaler.scale, @scaler.scale)
+    and @starting_checksum == before.starting_checksum
     and identical(@optimizer, before.optimizer)
     and if was_skipped {
       identical(@network, before.network)
@@ -289,7 +297,8 @@ pub spec fn Trainer.follows(self, before: Trainer, stored: [F16]) -> Bool {
         and @applied_steps == before.applied_steps
         and @scaler.follows_overflow(before.scaler)
     } else {
-      @network.stages == before.network.stages
+      @network.architecture == before.network.architecture
+        and @network.stages == before.network.stages
         and @applied_steps == before.applied_steps + 1
         and @scaler.follows_clean_step(before.scaler)
         and @optimizer.has_updated(

@@ -166,3 +166,20 @@ test "a run agrees with the spec's words" (small: SmallDesign, spikes: Spikes, s
     (event.batch, event.was_skipped, event.before.value(), event.after.value())
   })
 }
+
+test "a trainer remembers the weights that it started with" {
+  var trainer = line_trainer(Optimizer.sgd(0.25), Scaling(64.0))
+  _ = trainer.step(point(3.0, 1.0))
+  expect trainer.starting_checksum == numbers.checksum([0.0, 0.0])
+}
+
+test "networks that only differ in how they were described are equal, and share their steps" {
+  flat = Network(Shape { channels: 2 }, [Layer.dense(1)])
+  wide = Network(Shape { width: 2, channels: 1 }, [Layer.dense(1)])
+  expect flat.architecture != wide.architecture and flat == wide
+
+  first = Trainer(flat, Optimizer.adam(), Scaling(64.0))
+  var second = Trainer(wide, Optimizer.adam(), Scaling(64.0))
+  batch = Batch { inputs: [1.0, 2.0], targets: :values([1.0]) }
+  expect not second.finish_step(first.begin_step(batch)).was_skipped
+}
