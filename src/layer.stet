@@ -1,4 +1,5 @@
 // How a caller describes a network. `Network.new` checks these numbers.
+import bytes { Bytes }
 
 // The size of one example. Its numbers are stored row by row, with each position's channels
 // together. A signal has one row, whose positions are its frames.
@@ -16,6 +17,8 @@ pub type Layer {
   internal windows: (Window, Window)?,
   internal activation: Activation,
 }
+
+pub Layer is Bytes
 
 // Connects every input, whatever their shape, to each of `units` outputs.
 pub fn Layer.dense(units: Int, activation: Activation = :identity) -> Layer {

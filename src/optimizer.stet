@@ -2,6 +2,7 @@
 // it's used, so there's never a full-precision copy of them all.
 part update_rules
 
+import bytes { Bytes }
 import half { F16 }
 import parallel
 import ./gradients { unscale }
@@ -24,6 +25,16 @@ data Adam { learning_rate: F32, beta1: F32, beta2: F32, epsilon: F32 }
 type Method = sgd(Sgd) | adam(Adam)
 
 pub type Optimizer { method: Method }
+  // One that's read from a checkpoint is tested against this.
+  claim match @method {
+    :sgd(sgd) => is_learning_rate(sgd.learning_rate) and is_decay(sgd.momentum)
+    :adam(adam) => is_learning_rate(adam.learning_rate)
+      and is_decay(adam.beta1)
+      and is_decay(adam.beta2)
+      and is_epsilon(adam.epsilon)
+  }
+
+pub Optimizer is Bytes
 
 pub type BadOptimizer = bad_learning_rate | bad_momentum | bad_beta | bad_epsilon
 
@@ -52,13 +63,15 @@ pub fn Optimizer.adam(
 ) -> Optimizer fails BadOptimizer {
   if not is_learning_rate(learning_rate) { fail :bad_learning_rate }
   if not (is_decay(beta1) and is_decay(beta2)) { fail :bad_beta }
-  if not (epsilon.is_finite() and epsilon >= min_epsilon) { fail :bad_epsilon }
+  if not is_epsilon(epsilon) { fail :bad_epsilon }
   Optimizer { method: :adam(Adam { learning_rate, beta1, beta2, epsilon }) }
 }
 
 fn is_learning_rate(rate: F32) -> Bool { rate.is_finite() and rate >= 0.0 }
 
 fn is_decay(rate: F32) -> Bool { 0.0 <= rate < 1.0 }
+
+fn is_epsilon(epsilon: F32) -> Bool { epsilon.is_finite() and epsilon >= min_epsilon }
 
 // What an optimizer remembers of each weight. `first` is SGD's velocity or Adam's mean gradient,
 // and `second` is Adam's mean squared gradient. A list that the optimizer doesn't use is empty.

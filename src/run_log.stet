@@ -1,4 +1,5 @@
 // The record of a run's skipped steps and changes of scale.
+import bytes { Bytes }
 import json { Json }
 import ./scale { Scale }
 import ./scaler { Scaler, Scaling }
@@ -8,7 +9,7 @@ const stall_length = 100
 
 // A step that was skipped, or changed the scale, or both. `batch` counts every batch from 0,
 // including the skipped ones. That step ran at the scale `before`, and the next one ran at `after`.
-pub data Event is Json { batch: Int, was_skipped: Bool, before: Scale, after: Scale }
+pub data Event is Json, Bytes { batch: Int, was_skipped: Bool, before: Scale, after: Scale }
 
 Event is Shown {
   fn text(self) -> Text {
@@ -28,7 +29,7 @@ pub type RunLog {
   claim every event in @events { 0 <= event.batch < @batch_count }
   claim every i in 1..@events.size { @events[i - 1].batch < @events[i].batch }
 
-  // A log that's read from JSON is tested against these too, so it's one that a run could leave.
+  // A log that's read back is tested against these too, so it's one that a run could leave.
   claim every i, event in @events { event.before == scale_after(@scaling, @events, i) },
     "an event doesn't start at the scale that the run had reached"
   claim every event in @events { is_allowed(@scaling, event.after) },
@@ -78,7 +79,7 @@ spec fn is_overdue(scaling: Scaling, scale: Scale, clean_steps: Int) -> Bool {
 }
 
 RunLog is Equal
-pub RunLog is Json
+pub RunLog is Json, Bytes
 
 internal fn RunLog.new(scaling: Scaling) -> RunLog {
   RunLog { scaling, batch_count: 0, events: [] }

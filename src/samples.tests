@@ -3,6 +3,9 @@ import random
 import ./batch { Batch }
 import ./layer { Activation, Layer, Shape, Window }
 import ./network { Network }
+import ./optimizer { Optimizer }
+import ./scaler { Scaling }
+import ./trainer { Trainer }
 
 pub data Design { input: Shape, layers: List<Layer> }
 
@@ -91,4 +94,22 @@ pub fn random_batch(edit rng: random.Rng, network: Network, examples: Size) -> B
       :values(noise(edit rng, examples * network.output_size()))
     },
   }
+}
+
+// One weight and one bias, which both start at zero.
+pub fn line(activation: Activation = :identity) -> Network {
+  var network = Network(Shape { channels: 1 }, [Layer.dense(1, activation)])
+  network.set_weights([0.0, 0.0])
+  network
+}
+
+pub fn point(input: F32, target: F32) -> Batch {
+  Batch { inputs: [input], targets: :values([target]) }
+}
+
+// The line, with SGD and momentum, after some steps toward the point (1, 1).
+pub fn trained_line(steps: Int) -> Trainer {
+  var trainer = Trainer(line(), Optimizer.sgd(0.125, 0.5), Scaling(4.0, growth_interval: 3))
+  for _ in 0..steps { _ = trainer.step(point(1.0, 1.0)) }
+  trainer
 }

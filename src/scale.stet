@@ -1,5 +1,6 @@
 // The number that the loss is multiplied by. Only its exponent is kept, so a scale that isn't a
 // power of two can't be written.
+import bytes { Bytes }
 import json { Json }
 
 // Below this, the square of an unscaled gradient, which Adam needs, could be too large for an F32.
@@ -12,7 +13,7 @@ pub const max_exponent = 125
 pub type Exponent = Int where min_exponent <= it <= max_exponent
 
 // Two to the power of `exponent`.
-pub data Scale is Json { exponent: Exponent }
+pub data Scale is Json, Bytes { exponent: Exponent }
 
 Scale is Shown {
   fn text(self) -> Text { "2^{@exponent}" }

@@ -1,4 +1,5 @@
 // Decides the scale of each step, from whether the steps before it overflowed.
+import bytes { Bytes }
 import json { Json }
 import ./scale { Scale }
 
@@ -14,7 +15,7 @@ pub type Scaling {
   claim @growth_interval >= 1
 
 Scaling is Equal
-pub Scaling is Json
+pub Scaling is Json, Bytes
 
 pub type BadScaling =
   | bad_start
@@ -72,6 +73,8 @@ pub type Scaler {
   // Only the ceiling can hold back a doubling that's due.
   claim @clean_steps >= 0
   claim @clean_steps < @scaling.growth_interval or @scale == @scaling.ceiling
+
+pub Scaler is Bytes
 
 pub fn Scaler.new(scaling: Scaling) -> Scaler {
   claim result.scaling == scaling and result.scale == scaling.start and result.clean_steps == 0

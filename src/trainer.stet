@@ -14,8 +14,8 @@ pub type Trainer {
   // It holds the master weights, which a pending step shares without copying them.
   pub readonly network: Frozen<Network>,
   // The checksum of the weights that it started with, which tells its run from another.
-  starting_checksum: u64,
-  optimizer: Optimizer,
+  internal readonly starting_checksum: u64,
+  internal readonly optimizer: Optimizer,
   pub readonly moments: Moments,
   // The step counter, which only counts the steps that were applied.
   pub readonly applied_steps: Int,
