@@ -66,6 +66,19 @@ pub fn Network.new(input: Shape, layers: [Layer], seed: Int = 0) -> Network fail
   Network { architecture, stages, weights }
 }
 
+// Returns none unless the layers can be built, and these could be their weights.
+internal fn Network.restore(take architecture: Architecture, take weights: List<F32>) -> Network? {
+  claim if result is some(network) {
+    network.architecture == old architecture
+      and identical(network.weights, old weights)
+      and every weight in network.weights { weight.is_finite() }
+  }
+
+  (stages, weight_count) = architecture.fit() catch _ { return none }
+  if weights.size != weight_count or batch.find_not_finite(weights) is not none { return none }
+  Network { architecture, stages, weights }
+}
+
 // Fits each layer to the one before it. Returns the stages, and how many weights they have.
 internal fn Architecture.fit(self) -> (List<Stage>, Size) fails BadNetwork {
   claim never panics

@@ -81,12 +81,16 @@ internal fn Optimizer.starting_moments(self, weight_count: Size) -> Moments {
   claim @fits(result, weight_count)
   claim every moment in result.first + result.second { moment == 0.0 }
 
-  (first_count, second_count) = match @method {
+  (first_count, second_count) = @moment_counts(weight_count)
+  Moments { first: List.filled(first_count, F32(0)), second: List.filled(second_count, F32(0)) }
+}
+
+// How many first moments it keeps for so many weights, and how many second ones.
+internal fn Optimizer.moment_counts(self, weight_count: Size) -> (Size, Size) {
+  match @method {
     :sgd(sgd) => (if sgd.momentum == 0.0 { 0 } else { weight_count }, 0)
     :adam(_) => (weight_count, weight_count)
   }
-
-  Moments { first: List.filled(first_count, F32(0)), second: List.filled(second_count, F32(0)) }
 }
 
 // Whether these are the moments that this optimizer keeps for so many weights.

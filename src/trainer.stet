@@ -3,6 +3,7 @@ import half { F16 }
 import ./backward
 import ./batch { BadBatch, Batch }
 import ./gradients
+import ./header { Header }
 import ./network { Network }
 import ./numbers
 import ./optimizer { Moments, Optimizer, Values }
@@ -83,6 +84,27 @@ pub fn Trainer.new(take network: Network, optimizer: Optimizer, scaling: Scaling
     applied_steps: 0,
     scaler: Scaler(scaling),
     log: RunLog(scaling),
+  }
+}
+
+// Puts a saved trainer together again. Returns none if its parts aren't of the same size.
+internal fn Trainer.restore(
+  header: Header,
+  take weights: List<F32>,
+  take moments: Moments,
+) -> Trainer? {
+  network = try Network.restore(header.architecture, weights)
+  counts = header.optimizer.moment_counts(network.weights.size)
+  if (moments.first.size, moments.second.size) != counts { return none }
+
+  Trainer {
+    network: Frozen.of(network),
+    starting_checksum: header.starting_checksum,
+    optimizer: header.optimizer,
+    moments,
+    applied_steps: header.applied_steps,
+    scaler: header.scaler,
+    log: header.log,
   }
 }
 
