@@ -19,6 +19,9 @@ const signature = "LossScal"
 const version: u32 = 1
 const prefix_size = 24
 
+// No run lives to take this many steps, and a trainer with many more could overflow its counts.
+const max_batches = 1 << 62
+
 // Passes `add` the trainer's checkpoint, a piece at a time.
 pub fn encode<E>(trainer: Trainer, add: fn([u8]) fails E) fails E {
   header = bytes.encode(Header.of(trainer))
@@ -135,11 +138,15 @@ type Body {
   section: Section,
   // How many of the section's numbers are still to come.
   left: Size,
+  // Of the weights so far.
+  weights_checksum: u64 = 0,
 }
 
 type Section = weights | first_moments | second_moments | checksum | end
 
 fn Body.new(take header: Header, keep: Keep) -> Body fails BadCheckpoint {
+  if header.log.batch_count > max_batches { fail :damaged }
+
   (_, weight_count) = header.architecture.fit() catch _ { fail :damaged }
   contents = Contents { header, weights: [], moments: Moments { first: [], second: [] } }
   Body { contents, keep, weight_count, section: :weights, left: weight_count }
@@ -157,13 +164,18 @@ fn Body.part_size(self) -> Size {
 fn Body.read_part(edit self, part: [u8], checksum: u64) fails BadCheckpoint {
   proved require part.size == @part_size()
 
+  is_untrained = @contents.header.applied_steps == 0
   if @section is :checksum | :end {
     if part.le64(0) != checksum { fail :damaged }
+    if is_untrained and @weights_checksum != @contents.header.starting_checksum { fail :damaged }
     @section = :end
     return
   }
 
   block = part.load_le32s(bits => F32.from_bits(bits))
+  if not are_possible(block, @section, is_untrained) { fail :damaged }
+  if @section is :weights { @weights_checksum = crc.crc64(@weights_checksum, part) }
+
   @left -= block.size
   match (@section, @keep) {
     (:weights, :weights | :everything) => append(edit @contents.weights, block, @left)
@@ -173,6 +185,19 @@ fn Body.read_part(edit self, part: [u8], checksum: u64) fails BadCheckpoint {
   }
 
   if @left == 0 { (@section, @left) = @next_section() }
+}
+
+// Whether a trainer that hasn't diverged could have these numbers. Moments start at zero, and an
+// update leaves none that's subnormal or -0.
+simd fn are_possible(block: [F32], section: Section, is_untrained: Bool) -> Bool {
+  if section is :weights { return block.all(weight => weight.is_finite()) }
+  if is_untrained { return block.all(moment => moment.bits() == 0) }
+
+  can_be_negative = section is :first_moments
+  block.all(moment => {
+    size = if can_be_negative { moment.abs() } else { moment }
+    moment.bits() == 0 or F32.smallest_normal() <= size <= F32.max_value()
+  })
 }
 
 fn Body.next_section(self) -> (Section, Size) {

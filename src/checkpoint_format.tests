@@ -1,8 +1,10 @@
+import half { F16 }
 import random
 import ./layer { Layer, Shape }
 import ./network { Network }
 import ./optimizer { Optimizer }
 import ./samples { SmallDesign }
+import ./scale { Scale }
 import ./scaler { Scaling }
 
 fn encoded(trainer: Trainer) -> List<u8> {
@@ -92,4 +94,123 @@ test "another version is told from damage, whatever follows its prefix" (rest: L
 
 test "a header's size is never taken on trust" (size: u64, rest: List<u8>) {
   expect decoded(prefix_for(version, size) + rest) fails :damaged
+}
+
+// A checkpoint with any contents, whose checksums are right.
+fn forged(header: [u8], values: [F32]) -> List<u8> {
+  var file = prefix_for(version, u64(header.size)) + header
+  file.put_le32s(values, value => value.bits())
+  file.put_le64(crc.crc64(0, file))
+  file
+}
+
+fn adam_header(steps: Int) -> List<u8> {
+  var trainer = Trainer(samples.line(), Optimizer.adam(), Scaling(1.0))
+  for _ in 0..steps { _ = trainer.step(samples.point(1.0, 1.0)) }
+  bytes.encode(Header.of(trainer))
+}
+
+test "a weight or a moment that no trainer could have left is refused, even if it isn't kept" {
+  (header, keep) = (adam_header(1), each(Keep.all))
+  var values: List<F32> = [1e-45, -0.0, -1.0, 0.0, 1.0, 0.0]
+  expect decoded(forged(header, values), keep) succeeds
+  expect decoded(forged(header, each(values[..4], values + [0.0])), keep) fails :damaged
+
+  (at, value) = each(
+    (0, F32.nan()),
+    (1, F32.infinity()),
+    (2, -F32.infinity()),
+    (3, F32.nan()),
+    (3, 1e-45),
+    (3, -0.0),
+    (4, -1.0),
+    (5, F32.infinity()),
+    (5, 1e-45),
+  )
+
+  values[at] = value
+  expect decoded(forged(header, values), keep) fails :damaged
+}
+
+test "so is one that has moved before any step was applied" {
+  (header, keep) = (adam_header(0), each(Keep.all))
+  var values = List.filled(6, F32(0))
+  expect decoded(forged(header, values), keep) succeeds
+
+  values[each(0..6)] = 1.0
+  expect decoded(forged(header, values), keep) fails :damaged
+}
+
+test "no update leaves moments that would be refused" (patterns: List<u16>) {
+  decay: F32 = each(0.0, 0.3, 0.5, 0.99999994)
+  optimizer = each(Optimizer.sgd(0.0, decay), Optimizer.adam(0.0, decay, decay))
+  scale = Scale { exponent: each(scale.min_exponent, 50, scale.max_exponent) }
+  var weights = [F32(0)], moments = optimizer.starting_moments(1)
+
+  // The last two are the largest half floats.
+  for index, bits in patterns + [0x7bff, 0xfbff] {
+    stored = F16.from_bits(bits)
+    if not stored.to_f32().is_finite() { continue }  // Such a step is skipped.
+
+    optimizer.update(edit weights, edit moments, [stored], scale, index + 1)
+    expect are_possible(moments.first, :first_moments, false)
+    expect are_possible(moments.second, :second_moments, false)
+  }
+}
+
+// Replaces the only place where a header has these bytes.
+fn replaced(header: [u8], before: [u8], after: [u8]) -> List<u8> {
+  (start, rest) = header.cut_bytes(before)
+  end = rest else panic("the header lacks those bytes")
+  expect not end.contains(before)
+  start + after + end
+}
+
+test "layers that can't be built, or that have more weights than the file, are refused" {
+  units = each(0, -1, 1 << 46, Int.max_value())
+  header =
+    replaced(adam_header(1), bytes.encode([Layer.dense(1)]), bytes.encode([Layer.dense(units)]))
+  expect decoded(forged(header, List.filled(3 * block_size, F32(0)))) fails :damaged
+}
+
+// The header of a run whose steps were all applied at the ceiling. It has the count three times.
+fn header_after(batches: Int) -> List<u8> {
+  var trainer = Trainer(samples.line(), Optimizer.adam(), Scaling(1.0, ceiling: 1.0))
+  for _ in 0..333 { _ = trainer.step(samples.point(1.0, 1.0)) }
+  bytes.encode(Header.of(trainer)).replace(bytes.encode(333), bytes.encode(batches))
+}
+
+test "a trainer whose counts could overflow is refused, and any other can take a step" {
+  values = List.filled(6, F32(0))
+  expect decoded(
+    forged(header_after(each(max_batches + 1, Int.max_value())), values)
+  ) fails :damaged
+
+  Contents { header, weights, moments } = decoded(forged(header_after(max_batches), values))
+  var trainer = Trainer.restore(header, weights, moments) else panic("it wasn't restored")
+  expect not trainer.step(samples.point(1.0, 1.0)).was_skipped and not trainer.has_diverged()
+}
+
+test "a header with any byte changed, and its checksums mended, is refused or can be trained" (
+  byte: u8,
+) {
+  original = bytes.encode(Header.of(samples.trained_line(4)))
+  for at in 0..original.size {
+    var changed = copy original
+    changed[at] = byte
+    Contents { header, weights, moments } = decoded(forged(changed, [1.0; 4])) catch :damaged {
+      continue
+    }
+
+    var trainer = Trainer.restore(header, weights, moments) else panic("it wasn't restored")
+    expect_round_trip(trainer, 4096)
+
+    // A changed learning rate can be large enough to diverge.
+    _ = trainer.step(samples.point(1.0, 1.0))
+    if trainer.has_diverged() {
+      expect decoded(encoded(trainer)) fails :damaged
+    } else {
+      expect_round_trip(trainer, 4096)
+    }
+  }
 }
