@@ -60,7 +60,7 @@
 - A saved log that no run could have left is refused when it's read.
 - The same trainer always gives the same checkpoint. It has 4 bytes for each weight and moment, and at
   most 1 KB more, plus 100 for each layer and logged event.
-- A checkpoint that no trainer could have left is refused as damaged, even by `Network.open`. That's
+- A checkpoint that no trainer could have left is refused as damaged, even by `open_network`. That's
   one with a setting or a layer that would be refused, a log that breaks a rule, or a scale or a count
   that disagrees with the log. So is one with a weight or a moment that isn't finite, a subnormal
   moment, a negative mean square, or a weight or a moment that moved before any step was applied.

@@ -7,7 +7,9 @@ pub module
 // A panic would lose a long run, so every index, size and sum in the package has to be proved.
 must only panic explicitly
 
+import grants { Readable, Writable }
 import ./src/batch
+import ./src/checkpoint
 import ./src/layer
 import ./src/network
 import ./src/optimizer
@@ -65,6 +67,22 @@ pub fn train<E>(
   Run { network: trainer.into_network(), log }
 }
 
+// Writes a checkpoint of the trainer to the file `name` in `folder`. If that fails or is killed,
+// the file holds what it held before or the whole new checkpoint. A pending step isn't saved.
+pub fn save(trainer: Trainer, folder: Writable, name: Str) fails SaveError uses files {
+  checkpoint.save(trainer, folder, name)
+}
+
+// Returns the trainer that was saved as the file `name` in `folder`.
+pub fn open_trainer(folder: Readable, name: Str) -> Trainer fails BadCheckpoint uses files.read {
+  checkpoint.open_trainer(folder, name)
+}
+
+// Returns just that trainer's network. It checks the whole checkpoint, but keeps no moments.
+pub fn open_network(folder: Readable, name: Str) -> Network fails BadCheckpoint uses files.read {
+  checkpoint.open_network(folder, name)
+}
+
 // Networks.
 pub type Network = network.Network
 pub type Shape = layer.Shape
@@ -98,3 +116,5 @@ pub type BadBatch = batch.BadBatch
 pub type BadOptimizer = optimizer.BadOptimizer
 pub type BadScaling = scaler.BadScaling
 pub type TrainingError = trainer.TrainingError
+pub type SaveError = checkpoint.SaveError
+pub type BadCheckpoint = checkpoint.BadCheckpoint

@@ -76,16 +76,7 @@ test "only the numbers that are asked for are kept" {
 
 test "a checkpoint that's cut short, lengthened or changed in any bit is damaged" {
   (file, keep) = (encoded(samples.trained_line(2)), each(Keep.all))
-  for size in 0..file.size { expect decoded(file[..size], keep) fails :damaged }
-  for at in 0..=file.size {
-    expect decoded(file[..at] + [0] + file[at..], keep) fails :damaged
-  }
-
-  for bit in 0..8 * file.size {
-    var changed = copy file
-    changed[bit / 8] ^= u8(1 << (bit % 8))
-    expect decoded(changed, keep) fails :damaged
-  }
+  for damaged in samples.damaged_copies(file) { expect decoded(damaged, keep) fails :damaged }
 }
 
 test "another version is told from damage, whatever follows its prefix" (rest: List<u8>) {

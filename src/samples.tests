@@ -113,3 +113,30 @@ pub fn trained_line(steps: Int) -> Trainer {
   for _ in 0..steps { _ = trainer.step(point(1.0, 1.0)) }
   trainer
 }
+
+// Two convolutions and a dense layer.
+pub fn small_convolutions() -> Network {
+  Network(Shape { height: 5, width: 4, channels: 2 }, [
+    Layer.conv2d(3, 3, :relu, padding: 1),
+    Layer.conv2d(2, 2, :tanh, stride: 2),
+    Layer.dense(2),
+  ])
+}
+
+// A batch for that network. Two in every seven overflow.
+pub fn numbered_batch(number: Int) -> Batch {
+  var rng = random.new(number)
+  size: F32 = if number % 7 >= 5 { 1e9 } else { 1.0 }
+  Batch { inputs: noise(edit rng, 80), targets: :values(noise(edit rng, 4).map(y => y * size)) }
+}
+
+// A file cut to each shorter length, with a byte added at each place, and with each bit flipped.
+pub fn damaged_copies(file: [u8]) -> List<List<u8>> {
+  List.filled_by(file.size, size => copy file[..size])
+    + List.filled_by(file.size + 1, at => file[..at] + [0] + file[at..])
+    + List.filled_by(8 * file.size, bit => {
+      var changed = copy file
+      changed[bit / 8] ^= u8(1 << (bit % 8))
+      changed
+    })
+}
