@@ -1,6 +1,7 @@
 // Trains small networks on the CPU with half-precision gradients, under dynamic loss scaling.
 //
-// Call `train` for a whole run, or make a `Trainer` to take the steps yourself.
+// Call `train` for a whole run, or make a `Trainer` to take the steps yourself. A run that has to
+// survive a restart calls `train_with_checkpoints`.
 
 pub module
 
@@ -13,6 +14,7 @@ import ./src/checkpoint
 import ./src/layer
 import ./src/network
 import ./src/optimizer
+import ./src/resumable
 import ./src/run_log
 import ./src/scale
 import ./src/scaler
@@ -67,6 +69,24 @@ pub fn train<E>(
   Run { network: trainer.into_network(), log }
 }
 
+// Like `train`, but it goes on from the checkpoint `name` in `folder` if there is one. It saves
+// that when it starts afresh, whenever its count of batches reaches a multiple of `interval`, and
+// when it ends. It refuses another run's checkpoint, but can't tell whether the batches are the
+// same.
+pub fn train_with_checkpoints<E>(
+  take network: Network,
+  source: fn(Int) -> Batch? fails E,
+  optimizer: Optimizer,
+  scaling: Scaling,
+  folder: Writable,
+  name: Str,
+  interval: Int,
+) -> Run fails CheckpointError | TrainingError | E uses files {
+  ended = resumable.train(network, source, optimizer, scaling, folder, name, interval)
+  log = ended.log
+  Run { network: ended.into_network(), log }
+}
+
 // Writes a checkpoint of the trainer to the file `name` in `folder`. If that fails or is killed,
 // the file holds what it held before or the whole new checkpoint. A pending step isn't saved.
 pub fn save(trainer: Trainer, folder: Writable, name: Str) fails SaveError uses files {
@@ -118,3 +138,5 @@ pub type BadScaling = scaler.BadScaling
 pub type TrainingError = trainer.TrainingError
 pub type SaveError = checkpoint.SaveError
 pub type BadCheckpoint = checkpoint.BadCheckpoint
+pub type CheckpointError = resumable.CheckpointError
+pub type Difference = resumable.Difference

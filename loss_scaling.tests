@@ -1,4 +1,5 @@
 import json
+import system { FakeDisk }
 
 fn xor_network() -> Network {
   Network(Shape { channels: 2 }, [Layer.dense(8, :tanh), Layer.dense(2)], seed: 1)
@@ -255,4 +256,33 @@ test "a failure's message says what's wrong, and where" {
   expect "{BadWeights.wrong_count(4, 3)}" == "the network has 4 weights, and not 3"
   expect "{BadScaling.bad_floor}" == "the floor has to be a power of two from 2^-48 to 2^125"
   expect "{BadOptimizer.bad_epsilon}" == "epsilon has to be finite and at least 1e-15"
+}
+
+test "a run with checkpoints returns what `train` does, and what it saves can be opened"
+    with Fs, Disk, FileInfo, FileControl = FakeDisk.new() {
+  (folder, adam) = (grants.fake_folder(), Optimizer.adam(0.05))
+  scaling = Scaling(1_048_576.0, growth_interval: 7)
+  for count in [13, 30] {
+    batches = List.filled(count, xor_batch())
+    run = train_with_checkpoints(
+      xor_network(),
+      n => batches.get(n),
+      adam,
+      scaling,
+      folder,
+      "xor",
+      5,
+    )
+    expect run == xor_run(count, scaling)
+
+    save(open_trainer(folder.readable, "xor"), folder, "copy")
+    expect open_network(folder.readable, "copy") == run.network
+  }
+}
+
+test "a checkpoint's failure says what's wrong" {
+  expect "{CheckpointError.another_run(:starting_weights)}"
+    == "the checkpoint is of a run with other starting weights"
+  expect "{CheckpointError.refused(:unknown_version(2))}"
+    == "the checkpoint is in version 2 of the format, which is unknown"
 }

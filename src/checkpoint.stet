@@ -42,7 +42,8 @@ pub fn save(trainer: Trainer, folder: Writable, name: Str) fails SaveError {
 }
 
 // The file is only opened once, so a save that replaces it meanwhile can't look like damage.
-fn load(folder: Readable, name: Str, choose: fn(Header) -> Keep) -> Contents fails BadCheckpoint {
+pub fn load(folder: Readable, name: Str, choose: fn(Header) -> Keep) -> Contents
+    fails BadCheckpoint {
   var decoder = Decoder.new()
   folder.read_with(name, chunk => decoder.add(chunk, choose)) catch io.Error(reason) {
     fail if reason.reason is :missing { BadCheckpoint.missing } else { :unreadable(reason) }

@@ -1,0 +1,272 @@
+import sim
+import system { FakeDisk }
+import ./layer { Layer, Shape }
+import ./samples { line, point, trained_line }
+
+with Fs, Disk, FileInfo, FileControl = FakeDisk.new()
+
+// The arguments of a run, which are the usual ones unless a test says otherwise.
+data Plan {
+  network: Network,
+  optimizer: Optimizer,
+  scaling: Scaling,
+  interval: Int = 10,
+  name: Text = "run",
+}
+
+fn usual() -> Plan {
+  Plan {
+    network: line(),
+    optimizer: Optimizer.sgd(0.125, momentum: 0.5),
+    scaling: Scaling(4.0, growth_interval: 3),
+  }
+}
+
+fn plain_sgd(learning_rate: F32, interval: Int) -> Plan {
+  Plan { network: line(), optimizer: Optimizer.sgd(learning_rate), scaling: Scaling(1.0), interval }
+}
+
+fn Plan.run<E>(self, source: fn(Int) -> Batch? fails E) -> Trainer {
+  train(@network, source, @optimizer, @scaling, grants.fake_folder(), @name, @interval)
+}
+
+fn saved() -> Trainer {
+  checkpoint.open_trainer(grants.fake_folder().readable, "run")
+}
+
+fn small() -> Batch { point(1.0, 1.0) }
+
+fn big() -> Batch { point(20_000.0, 5.0) }
+
+fn empty() -> Batch { Batch { inputs: [], targets: :values([]) } }
+
+fn small_batches(number: Int) -> Batch? {
+  if number < 25 { small() } else { none }
+}
+
+fn never_asked(number: Int) -> Batch? { panic("it asked for batch {number}") }
+
+data Unreadable {}
+
+test "a run saves before its first batch, at each multiple of its interval, and at its end" {
+  plan = Plan { ..usual(), interval: each(1, 7, 25, Int.max_value()) }
+  ended = plan.run(number => {
+    expect saved().log.batch_count == number - number % plan.interval
+    if number % 4 == 2 { big() } else { small_batches(number) }
+  })
+
+  expect saved() == ended and ended.log.batch_count == 25 and ended.applied_steps == 19
+}
+
+test "a run that was killed goes on from its last checkpoint, and ends as the unbroken one does" {
+  var at_the_kill = List<u8>()
+  _ = usual().run(number => {
+    if number == 17 { at_the_kill = copy Fs.files["run"] }
+    small_batches(number)
+  })
+
+  Fs.files["run"] = at_the_kill
+  expect saved().log.batch_count == 10
+
+  for first in [10, 25] {
+    var asked = List<Int>()
+    ended = usual().run(number => {
+      asked.push(number)
+      small_batches(number)
+    })
+
+    expect asked == List.filled_by(26 - first, i => first + i) and ended == trained_line(25)
+  }
+}
+
+test "a source's failure and a refused batch end a run as ever, and it saves first" {
+  if each(true, false) {
+    expect usual().run(n => if n < 17 { small() } else { fail Unreadable {} }) fails Unreadable {}
+  } else {
+    expect usual().run(n => if n < 17 { small() } else { empty() }) fails :bad_batch(17, :empty)
+  }
+
+  expect saved() == trained_line(17)
+}
+
+test "a run goes on from a checkpoint that was saved by hand" {
+  checkpoint.save(trained_line(2), grants.fake_folder(), "run")
+  expect usual().run(n => if n < 2 { never_asked(n) } else { small_batches(n) }) == trained_line(25)
+}
+
+test "a row of skips counts across restarts, and a stalled run tries its next batch" {
+  plan = plain_sgd(0.25, interval: each(7, 1, 100))
+  expect plan.run(n => if n < 60 { big() } else { none }) succeeds
+  expect plan.run(_ => big()) fails :stalled(99, _, _)
+  expect saved().is_stalled() and saved().log.batch_count == 100
+  expect plan.run(_ => big()) fails :stalled(100, _, _)
+  expect plan.run(_ => none) fails :stalled(100, _, _)
+
+  ended = plan.run(n => if n == 101 { small() } else { none })
+  expect ended.network.weights == [0.5, 0.5] and ended.log.batch_count == 102
+}
+
+test "a run that diverges stops at that save, and keeps its last good checkpoint" {
+  expect plain_sgd(1e38, interval: 1).run(number => match number {
+    0 => point(1.0, 0.0)
+    1 => point(1.0, 5.0)
+    else => never_asked(number)
+  }) fails TrainingError.diverged
+
+  expect saved().log.batch_count == 1 and saved().network.weights == [0.0, 0.0]
+}
+
+type Ending = runs_out | source_fails | refused_batch | goes_on
+
+fn Ending.batch(self) -> Batch? {
+  match self {
+    :runs_out => none
+    :source_fails => fail Unreadable {}
+    :refused_batch => empty()
+    :goes_on => big()
+  }
+}
+
+test "diverging between saves outranks any other ending" {
+  (plan, ending) = (plain_sgd(1e38, interval: 10), each(Ending.all))
+  expect plan.run(n => if n == 0 { point(1.0, 5.0) } else { ending.batch() }) fails :diverged
+  expect saved().log.batch_count == 0
+}
+
+test "so does a save that can't be written, which gives back the weights and the log" {
+  (plan, ending) = (plain_sgd(0.25, interval: each(5, 1000)), each(Ending.all))
+  var last_asked = -1
+  _ = plan.run(number => {
+    last_asked = number
+    if number == 1 { Fs.free_bytes = 0 }
+    if number < 3 { small() } else { ending.batch() }
+  }) catch CheckpointError.not_saved(reason, network, log) {
+    // A run that goes on stops when its save is due, or else stalls.
+    batch_count = if ending is :goes_on { min(plan.interval, 103) } else { 3 }
+    expect log.batch_count == batch_count and last_asked == max(batch_count - 1, 3)
+    expect reason.reason == :full and network.weights == [0.5, 0.5]
+    expect saved().log.batch_count == 0
+    return
+  }
+
+  panic("the run succeeded")
+}
+
+test "a run in a folder that doesn't exist gives back its starting weights and an empty log" {
+  _ = Plan { ..usual(), name: "nowhere/run" }.run(never_asked) catch failure {
+    :not_saved(reason, network, log) = failure else panic("{failure}")
+    expect reason.reason == :missing and network.value == line() and log.batch_count == 0
+    return
+  }
+
+  panic("the run succeeded")
+}
+
+fn expect_refusal(plan: Plan, reason: CheckpointError) {
+  (files, changes) = (copy Fs.files, Fs.changes_tried)
+  expect plan.run(never_asked) fails CheckpointError(reason)
+  expect Fs.files == files and Fs.changes_tried == changes
+}
+
+test "another run's checkpoint is refused for the first thing that differs" {
+  ended = usual().run(small_batches)
+  (changes_all, difference) = (each(false, true), each(Difference.all))
+  var plan = usual()
+  for change in Difference.all {
+    if change != difference and not (changes_all and Int(change) > Int(difference)) { continue }
+
+    match change {
+      :layers => plan.network = line(:tanh)
+      :starting_weights => plan.network.set_weights([1.0, 0.0])
+      :optimizer => plan.optimizer = Optimizer.sgd(0.25, momentum: 0.5)
+      :scaling => plan.scaling = Scaling(4.0, growth_interval: 4)
+    }
+  }
+
+  expect_refusal(plan, :another_run(difference))
+  expect Plan { ..usual(), interval: 3 }.run(small_batches) == ended
+}
+
+test "another shape of input counts, even where a dense layer can't tell" {
+  flat = Network(Shape { channels: 6 }, [Layer.dense(1)])
+  wide = Network(Shape { width: 3, channels: 2 }, [Layer.dense(1)])
+  _ = Plan { ..usual(), network: flat }.run(_ => none)
+  expect_refusal(Plan { ..usual(), network: wide }, :another_run(:layers))
+}
+
+test "an interval below 1 is refused before anything is read or written" {
+  expect_refusal(Plan { ..usual(), interval: each(0, -1, Int.min_value()) }, :bad_interval)
+  expect Fs.stat_path never called and Disk.open never called
+}
+
+test "a run never starts afresh over a damaged checkpoint, its own or another's" {
+  plan = each(usual(), plain_sgd(0.25, interval: 1))
+  checkpoint.save(trained_line(2), grants.fake_folder(), "run")
+  for file in samples.damaged_copies(copy Fs.files["run"]) {
+    Fs.files["run"] = file
+    expect_refusal(plan, :refused(:damaged))
+  }
+}
+
+test "nor over one that it can't read" {
+  checkpoint.save(trained_line(2), grants.fake_folder(), "run")
+  Fs.denied = ["run"]
+  expect_refusal(usual(), :refused(:unreadable(io.Error { path: "run", reason: :denied })))
+}
+
+fn short_run() -> Trainer {
+  Plan { ..usual(), interval: 2 }.run(number => {
+    // It never goes back past a checkpoint that it had gone on from.
+    expect not Progress.has_asked_for(number - number % 2 + 2)
+    Progress.note(number)
+    [small(), big(), small()].get(number)
+  })
+}
+
+// What the source has been asked for, which outlives a crash.
+port Progress {
+  note(number: Int)
+  has_asked_for(number: Int) -> Bool
+}
+
+shared type Asked { numbers: Set<Int> = Set() }
+
+Asked is Progress {
+  fn note(edit self, number: Int) { _ = @numbers.add(number) }
+  fn has_asked_for(self, number: Int) -> Bool { @numbers.has(number) }
+}
+
+fn expect_short_run_to_recover() {
+  var unbroken = trained_line(1)
+  for batch in [big(), small()] { _ = unbroken.step(batch) }
+  expect short_run() == unbroken and saved() == unbroken
+}
+
+test "whatever fails, a run loses no checkpoint, and ends as the unbroken one"
+    with Progress = Asked {} {
+  simulate(() => sim.with_crashes(() => {
+    _ = short_run() catch _ {}
+  }))
+
+  expect_short_run_to_recover()
+}
+
+test "so it does if the power fails at any point, again and again" with Progress = Asked {} {
+  (changes, seed) = (each(0..30), each(0..9))
+  for _ in 0..3 {
+    Fs.power_loss_after = changes
+    has_ended = {
+      _ = short_run()
+      true
+    } catch _ {
+      false
+    }
+
+    Disk.restart(seed)
+
+    // The last case shows that there are no later points to try.
+    if changes == 29 { expect has_ended }
+  }
+
+  expect_short_run_to_recover()
+}
