@@ -34,6 +34,12 @@ BadCheckpoint is Shown {
 
 // The file is replaced all at once, and only when the new one is safely on the disk.
 pub fn save(trainer: Trainer, folder: Writable, name: Str) fails SaveError {
+  // A diverged trainer never replaces a checkpoint, and any other is given to `save_with`.
+  claim never uses files except [Writable.save_with]
+  claim before Writable.save_with(_, written, _) { written == name and not trainer.has_diverged() }
+  claim (fails SaveError.diverged) == trainer.has_diverged()
+  claim succeeds == Writable.save_with returned _
+
   if trainer.has_diverged() { fail :diverged }
 
   folder.save_with(name, add => checkpoint_format.encode(trainer, add)) catch reason {
@@ -53,11 +59,17 @@ pub fn load(folder: Readable, name: Str, choose: fn(Header) -> Keep) -> Contents
 }
 
 pub fn open_trainer(folder: Readable, name: Str) -> Trainer fails BadCheckpoint {
+  claim if succeeds { not result.has_diverged() }
+
   Contents { header, weights, moments } = load(folder, name, _ => :everything)
   Trainer.restore(header, weights, moments) else fail :damaged
 }
 
 pub fn open_network(folder: Readable, name: Str) -> Network fails BadCheckpoint {
+  claim if succeeds {
+    every weight in result.weights { weight.is_finite() }
+  }
+
   Contents { header, weights, .. } = load(folder, name, _ => :weights)
   Network.restore(header.architecture, weights) else fail :damaged
 }

@@ -73,6 +73,21 @@ fn is_decay(rate: F32) -> Bool { 0.0 <= rate < 1.0 }
 
 fn is_epsilon(epsilon: F32) -> Bool { epsilon.is_finite() and epsilon >= min_epsilon }
 
+// Whether both have the same method and settings, to the last bit.
+internal fn Optimizer.is_identical_to(self, other: Optimizer) -> Bool {
+  claim result == identical(self, other)
+
+  match (@method, other.method) {
+    (:sgd(a), :sgd(b)) =>
+      a.learning_rate.bits() == b.learning_rate.bits() and a.momentum.bits() == b.momentum.bits()
+    (:adam(a), :adam(b)) => a.learning_rate.bits() == b.learning_rate.bits()
+      and a.beta1.bits() == b.beta1.bits()
+      and a.beta2.bits() == b.beta2.bits()
+      and a.epsilon.bits() == b.epsilon.bits()
+    else => false
+  }
+}
+
 // What an optimizer remembers of each weight. `first` is SGD's velocity or Adam's mean gradient,
 // and `second` is Adam's mean squared gradient. A list that the optimizer doesn't use is empty.
 pub data Moments { first: List<F32>, second: List<F32> }

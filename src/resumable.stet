@@ -1,5 +1,4 @@
 // A whole run that saves checkpoints as it goes, and starts from the last one.
-import bytes
 import grants { Readable, Writable }
 import io
 import ./batch { Batch }
@@ -49,14 +48,25 @@ data Setup {
 
 // This takes the network so as to free its weights, before a checkpoint's are read.
 fn Setup.of(take network: Network, optimizer: Optimizer, scaling: Scaling) -> Setup {
+  claim result.architecture == old network.architecture
+  claim result.starting_checksum == numbers.checksum(old network.weights)
+  claim identical(result.optimizer, optimizer) and result.scaling == scaling
+
   starting_checksum = numbers.checksum(network.weights)
   Setup { architecture: network.architecture, starting_checksum, optimizer, scaling }
+}
+
+spec fn Setup.describes(self, trainer: Trainer) -> Bool {
+  trainer.network.architecture == @architecture
+    and trainer.starting_checksum == @starting_checksum
+    and identical(trainer.optimizer, @optimizer)
+    and trainer.log.scaling == @scaling
 }
 
 fn Setup.difference(self, header: Header) -> Difference? {
   if header.architecture != @architecture { return :layers }
   if header.starting_checksum != @starting_checksum { return :starting_weights }
-  if bytes.encode(header.optimizer) != bytes.encode(@optimizer) { return :optimizer }
+  if not header.optimizer.is_identical_to(@optimizer) { return :optimizer }
   if header.log.scaling != @scaling { return :scaling }
   none
 }
@@ -71,6 +81,29 @@ pub fn train<E>(
   name: Str,
   interval: Int,
 ) -> Trainer fails CheckpointError | TrainingError | E {
+  claim if interval < 1 { fails CheckpointError.bad_interval and start never called }
+
+  // It only writes where there was nothing, or a checkpoint of this run that it has resumed.
+  claim never uses files except [files.read, checkpoint.save, source]
+  claim before checkpoint.save(_, _, written) {
+    written == name and (Readable.exists returned false or resume returned _)
+  } except [source]
+
+  // It only trains a trainer that's in the checkpoint, so a refusal or a failed save stops it.
+  claim before train_until_due(trainer, _, _) {
+    not checkpoint.save failed _ and is_in_checkpoint(trainer)
+  } except [source]
+
+  // However the training ends, it's saved, and a failure of that is the run's.
+  claim after train_until_due(_, _, _) returned _ { checkpoint.save called } except [source]
+  claim after train_until_due(_, _, _) failed _ { checkpoint.save called } except [source]
+  claim if checkpoint.save failed _ {
+    fails TrainingError.diverged or fails CheckpointError.not_saved(_, _, _)
+  } except [source]
+
+  claim if succeeds { is_in_checkpoint(result) } except [source]
+  claim if succeeds { not result.log.ends_in_stall() and not result.has_diverged() }
+
   if interval < 1 { fail CheckpointError.bad_interval }
 
   var trainer = start(network, optimizer, scaling, folder, name)
@@ -85,6 +118,15 @@ pub fn train<E>(
   }
 }
 
+// The trainer is the one that was last saved, or else the one that was resumed.
+spec fn is_in_checkpoint(trainer: Trainer) -> Bool {
+  if checkpoint.save called {
+    last checkpoint.save(saved, _, _) returned _ and identical(saved, trainer)
+  } else {
+    last resume returned resumed and identical(resumed, trainer)
+  }
+}
+
 // Returns the trainer of the checkpoint, or else a new one, which it has saved.
 fn start(
   take network: Network,
@@ -93,6 +135,9 @@ fn start(
   folder: Writable,
   name: Str,
 ) -> Trainer fails CheckpointError | TrainingError {
+  // Either way, it's a trainer of this run.
+  claim if succeeds { Setup.of(old network, optimizer, scaling).describes(result) }
+
   // Opening a link that leads nowhere fails as missing, but the checkpoint may be on a disk that
   // isn't mounted yet. This finds the link itself.
   exists = folder.readable.exists(name) catch reason {
@@ -110,6 +155,8 @@ fn start(
 }
 
 fn resume(setup: Setup, folder: Readable, name: Str) -> Trainer fails CheckpointError {
+  claim if succeeds { setup.describes(result) }
+
   // Another run's numbers may not fit in memory.
   Contents { header, weights, moments } = checkpoint.load(folder, name, found => {
     if setup.difference(found) is none { :everything } else { :nothing }
@@ -130,6 +177,8 @@ fn train_until_due<E>(
 ) -> Bool fails TrainingError | E {
   proved require interval >= 1
 
+  claim if succeeds { not trainer.log.ends_in_stall() }
+
   first = trainer.log.batch_count
   trainer.train(number => if is_due(number, first, interval) { none } else { source(number) })
   not is_due(trainer.log.batch_count, first, interval)
@@ -143,6 +192,10 @@ fn is_due(batch_count: Int, saved: Int, interval: Int) -> Bool {
 }
 
 fn save(trainer: Trainer, folder: Writable, name: Str) fails CheckpointError | TrainingError {
+  claim if fails CheckpointError.not_saved(_, network, log) {
+    identical(network, trainer.network) and log == trainer.log
+  }
+
   checkpoint.save(trainer, folder, name) catch failure {
     match failure {
       :diverged => fail TrainingError.diverged

@@ -93,6 +93,13 @@ internal fn Trainer.restore(
   take weights: List<F32>,
   take moments: Moments,
 ) -> Trainer? {
+  claim if result is some(restored) {
+    identical(Header.of(restored), header)
+      and identical(restored.network.weights, old weights)
+      and identical(restored.moments, old moments)
+      and not restored.has_diverged()
+  }
+
   network = try Network.restore(header.architecture, weights)
   counts = header.optimizer.moment_counts(network.weights.size)
   if (moments.first.size, moments.second.size) != counts { return none }
@@ -159,6 +166,9 @@ pub fn Trainer.train<E>(edit self, source: fn(Int) -> Batch? fails E) fails Trai
   claim if @is_stalled() and not fetch failed _ { Trainer.step called or last fetch returned none }
 
   while fetch(source, @log.batch_count) is some(next) {
+    invariant fetch.calls.size == Trainer.step.calls.size
+    invariant @log.batch_count == first + Trainer.step.calls.size
+
     report = @step(next) catch reason { fail TrainingError.bad_batch(@log.batch_count, reason) }
 
     // No scale can mend an infinite weight, so there's no use in skipping all the other batches.
