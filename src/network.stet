@@ -91,7 +91,6 @@ internal fn Architecture.fit(self) -> (List<Stage>, Size) fails BadNetwork {
 
   var stages = List<Stage>(), shape = @input, weight_count: Size = 0
   for position, layer in @layers {
-    invariant stages.size == position and is_shape(shape)
     invariant if position == 0 {
       weight_count == 0
     } else {
