@@ -82,6 +82,13 @@ pub fn train_with_checkpoints<E>(
   name: Str,
   interval: Int,
 ) -> Run fails CheckpointError | TrainingError | E uses files {
+  claim if succeeds {
+    not result.log.ends_in_stall()
+      and last resumable.train returned trained
+      and identical(result.network, trained.network.value)
+      and result.log == trained.log
+  } except [source]
+
   ended = resumable.train(network, source, optimizer, scaling, folder, name, interval)
   log = ended.log
   Run { network: ended.into_network(), log }
