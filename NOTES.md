@@ -68,6 +68,7 @@
 - A checkpoint whose version number was changed is damaged, and not of an unknown version.
 - A run only starts afresh if nothing at all has the checkpoint's name. An empty file, a folder or a
   link that leads nowhere is refused.
+- A checkpoint can be opened through a link that stays inside its folder, but a save to a link fails.
 - A run compares the input's shape and the layers as I wrote them, even where two ways of writing
   them work out the same. It compares weights and settings by their bits, so -0 isn't 0.
 - A checkpoint that's damaged is refused as that, even if it's also another run's.

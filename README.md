@@ -64,6 +64,46 @@ scale to keep those from vanishing.
 To replay a run, call `train` again with the same starting network, batches and optimizer, and the
 log's `scaling`. The weights and the log come out the same to the last bit.
 
+## Checkpoints
+A run with checkpoints goes on from where it was whenever you start the same program again:
+
+```stet
+run = loss_scaling.train_with_checkpoints(
+  network, source, optimizer, scaling,
+  grants.writable("runs"), "keywords.checkpoint", interval: 50,
+)
+```
+
+A path comes in two parts, a folder from `import grants` and a name in it, which is how a Stet package
+is given files. Put `may use files` below the package's line in your package.stet, or `may use
+files.read` if you only open checkpoints. A program that uses no checkpoint needs neither.
+
+If nothing is at the path, the run starts afresh and saves at once. It saves again whenever its count
+of batches reaches a multiple of the interval, and when it ends, unless it has diverged. It refuses a
+checkpoint that has another input shape, or other layers, starting weights, optimizer settings or
+scaling settings. **It can't check the batches.** To end as the unbroken run would, your source has to
+give the same batch for the same number after a restart, whichever number it's asked for first.
+
+It fails as `train` does, or with a `CheckpointError`:
+
+| Failure | What it means |
+|-|-|
+| `:bad_interval` | The interval is below 1. Nothing was read or written. |
+| `:refused(reason)` | What's at the path couldn't be opened. No batch was asked for, and the path is untouched. |
+| `:another_run(difference)` | The same, for `:layers`, `:starting_weights`, `:optimizer` or `:scaling`, whichever differs first. |
+| `:not_saved(reason, network, log)` | A save couldn't be written, so the run stopped there. This outranks any other reason. |
+
+You can also save and open checkpoints yourself:
+
+| Call | What it does |
+|-|-|
+| `save(trainer, folder, name)` | Saves all of a trainer but a pending step. It fails with `:diverged` or `:not_written(reason)`. If it fails or is killed, the path holds what it held before or the whole new checkpoint. |
+| `open_trainer(folder, name)` | Returns that trainer. The folder is a `grants.readable(…)`. It fails with `:missing`, `:unreadable(reason)`, `:damaged` or `:unknown_version(version)`. |
+| `open_network(folder, name)` | Returns just its network, without the memory for the moments. It refuses the same checkpoints. |
+
+A checksum tells damage, but it's no defense against someone who forges a plausible checkpoint. The
+format is at the top of src/checkpoint_format.stet.
+
 ## Memory and speed
 A weight takes 4 bytes and its gradient 2. Momentum adds 4 and Adam adds 8. A step also holds the
 batch's activations in full precision, two layers' gradients as half floats, the sums of one layer's
@@ -75,6 +115,10 @@ bench/main.stet gave these times for a step with Adam and a batch of 32, on a 2.
 | Gestures, three 1-D convolutions | 48,232 | 6 ms | 4 ms | under 15 MB |
 | Keywords, three 2-D convolutions | 155,596 | 48 ms | 25 ms | under 16 MB |
 | Three dense layers | 8,237,068 | 47 ms | 23 ms | 120 MB |
+
+With Adam, the dense network's checkpoint takes 99 MB. Saving it or resuming from it adds under 1 MB to
+the run's peak, and opening just its network peaks at 36 MB, as slow/checkpoint_memory.sh measures. A
+new trainer takes a checksum of its weights, in about 2 ms for 8 million.
 
 ## What's proved
 **A step**
@@ -109,15 +153,32 @@ bench/main.stet gave these times for a step with Adam and a batch of 32, on a 2.
 - These are proved for the sources in this project, and suppose that a source takes no training steps
   of its own.
 
+**Checkpoints**
+- A trainer with a weight that isn't finite is never written. Any other is only written through Stet's
+  `save_with`, and a save succeeds exactly if that does. That it's all or nothing is only tested.
+- An opened trainer or network has finite weights. An opened trainer's moments fit its weights, and
+  its scale and counts agree with its log, so all that's proved above holds for it too.
+- A run only writes to its path if it found nothing there, or has resumed from what was there. It only
+  resumes a checkpoint that has its input shape, layers, settings and checksum of starting weights.
+- A run only starts training, or goes on after a save, with the trainer that it last saved or resumed.
+  So it does no training after a refusal or a failed save. However the training ends, it tries to
+  save, and if that fails, the run fails as diverged or not saved.
+- If it succeeds, it isn't stalled, and it returns the weights and the log that it last saved.
+- These suppose that the source saves no checkpoints and takes no training steps of its own.
+
 **No panic in the middle of a run**
 - With a network and a batch that were accepted, no index is out of range, no size overflows and
   nothing is divided by zero. Nor can any layers make `Network.new` panic, or any inputs `predict`.
+- Nor can any bytes make this package's own code panic as it opens a checkpoint. Stet's `bytes`
+  module reads the header, and that part is only tested here.
 - That leaves out running out of memory, and the counts of steps, which overflow after 2^63 batches.
   `stet add` lists those three counts, and one in the backward pass that a claim rules out. The loop
   that it lists is `train`'s, which runs for as long as the source gives batches.
 
 ## What's checked at run time
 - A log that's read from JSON is refused unless it keeps the scale's rules.
+- A checkpoint is refused unless its checksums are right, and it keeps those rules and the others that
+  NOTES.md lists. Nothing checks that some batches could really have led to its weights and moments.
 - `finish_step` panics on a step that's of another network, other weights, another scale or another
   batch count. It's proved never to apply one.
 - `unscaled_gradient` panics on a weight that the network doesn't have.
@@ -137,3 +198,9 @@ bench/main.stet gave these times for a step with Adam and a batch of 32, on a 2.
 - Replaying a run, saving and comparing logs, and getting the same weights on one core as on four.
 - That a short log is read from JSON exactly if some run could have left it.
 - That the compiler refuses a program that drops, repeats or edits a pending step.
+- That a checkpoint opens as the trainer that was saved, its size, and the reason for a refusal. That
+  one is refused if it's cut short, lengthened or changed, and that opening sets no memory aside for
+  sizes that a file only claims to have.
+- That a resumed run ends as the unbroken one does, through kills, power cuts and a failing disk, and
+  on other cores. That it saves at each multiple of its interval, and otherwise fails as `train` does.
+- That a program with no checkpoint needs no access to files, which slow/grants.sh checks.
