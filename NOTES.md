@@ -1,5 +1,10 @@
 # Notes
 
+## Open questions
+- Should lowering the floor end a stall at once? It does, since the last 100 steps no longer ran at
+  the trainer's floor, and the advice to lower it has been followed. So a stalled run that's given a
+  lower floor and no more batches succeeds. The other choice is to stay stalled until the next step.
+
 ## Rules that must always hold
 1. A step in which any gradient overflowed never reaches my weights, and every other step does.
 2. A skipped step leaves my weights, optimizer moments and step counter exactly as they were, and
@@ -8,8 +13,8 @@
 4. The scale doubles only after exactly my number of clean steps in a row. The count restarts at zero
    after any overflow or change of scale.
 5. Dividing a stored gradient by the scale rounds nothing.
-6. The log has every skipped step and scale change and nothing else, and the same inputs give me the
-   same log and weights again.
+6. The log's events are every skipped step and scale change and nothing else, and the same inputs
+   give me the same log and weights again.
 7. The gradients are those of my network's loss, rounded only by the arithmetic and by being stored
    as half floats.
 8. No run, with or without checkpoints, succeeds with a stalled trainer, or reports a stall when
@@ -18,17 +23,22 @@
 10. A larger batch never makes a gradient's sum drift by more than 0.2% of the sum of its terms'
     sizes, and never hides an overflow.
 11. However often a run is stopped and resumed, its weights and log are those of the unbroken run, to
-    the last bit.
+    the last bit. If its floor was lowered, that's the run whose floor was lowered at the same batch.
 12. A crash, a failed save or a diverged run never costs me my last good checkpoint.
 13. An opened trainer keeps every rule that any other does.
+14. Lowering the floor costs me nothing that the run has learned.
+15. A floor never rises, and a refused one changes nothing, in the trainer or on the disk.
 
 ## Other rules
 - The floor wins over halving. A step that overflows there is skipped and logged, the count of clean
   steps restarts, and the scale stays.
 - The ceiling wins over doubling. The scale doesn't change, so nothing is logged and the count goes on.
 - A skipped batch isn't tried again. The next step takes the next batch.
-- A replay needs the same network, optimizer and batches. The log only holds the scaling settings and
-  what happened.
+- A replay needs the same network, optimizer and batches. The log only holds the scaling settings that
+  the run started with, each lowering of the floor, and what happened.
+- A lowering isn't an event, and only shows in `first_difference` once it changes a step. Each one is
+  listed, even if there was no step since the last. A step is held to the floor that it finished under.
+- A number that no floor may be is refused as that, even if it's also higher than the floor.
 - A scale above 2^125 is refused because unscaling would round, and one below 2^-48 because Adam's
   squared gradient could overflow.
 - A NaN gradient counts as an overflow. A gradient that rounds to zero doesn't.
@@ -59,7 +69,8 @@
   when it began can still finish it.
 - A saved log that no run could have left is refused when it's read.
 - The same trainer always gives the same checkpoint. It has 4 bytes for each weight and moment, and at
-  most 1 KB more, plus 100 for each layer and logged event.
+  most 1 KB more, plus 100 for each layer, logged event and lowering of the floor.
+- A checkpoint is in version 2 of the format if its floor was ever lowered, and otherwise in version 1.
 - A checkpoint that no trainer could have left is refused as damaged, even by `open_network`. That's
   one with a setting or a layer that would be refused, a log that breaks a rule, or a scale or a count
   that disagrees with the log. So is one with a weight or a moment that isn't finite, a subnormal
@@ -72,6 +83,8 @@
 - A run compares the input's shape and the layers as I wrote them, even where two ways of writing
   them work out the same. It compares weights and settings by their bits, so -0 isn't 0.
 - A checkpoint that's damaged is refused as that, even if it's also another run's.
+- A run that lowers its checkpoint's floor saves at once, before it asks for a batch. So the old floor
+  is refused from then on, even if the run is killed.
 - A run saves when it ends even if it took no step since its last save. A run that has diverged fails
   as diverged there, even if its source failed or its batch was refused.
 - Nothing keeps two runs from using one checkpoint at once. Each save is whole, and the last one wins.
