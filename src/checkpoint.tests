@@ -48,6 +48,8 @@ test "version 1 of the format stays as it is" {
       "0000203f0000203f000080bf000080bf",
       "a79a671b06094035",
     ].join("")
+
+  expect opened_trainer() == trained_line(3)
 }
 
 test "a trainer that's saved after any number of batches ends as the unbroken one does" {

@@ -24,7 +24,7 @@ const max_batches = 1 << 62
 
 // Passes `add` the trainer's checkpoint, a piece at a time.
 pub fn encode<E>(trainer: Trainer, add: fn([u8]) fails E) fails E {
-  header = bytes.encode(Header.of(trainer))
+  header = Header.of(trainer).in_first_version()
   prefix = prefix_for(version, u64(header.size))
   add(prefix)
   add(header)

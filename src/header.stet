@@ -2,8 +2,8 @@
 import bytes { Bytes }
 import ./network { Architecture }
 import ./optimizer { Optimizer }
-import ./run_log { RunLog }
-import ./scaler { Scaler }
+import ./run_log { Event, RunLog }
+import ./scaler { Scaler, Scaling }
 import ./trainer { Trainer }
 
 // One that's read is tested against these claims, and those of its fields' types.
@@ -29,4 +29,28 @@ pub fn Header.of(trainer: Trainer) -> Header {
     scaler: trainer.scaler,
     log: trainer.log,
   }
+}
+
+// A header as version 1 of the format has it, whatever a log has gained since. Its bytes are read
+// back as a Header.
+data FirstHeader is Bytes {
+  architecture: Architecture,
+  starting_checksum: u64,
+  optimizer: Optimizer,
+  applied_steps: Int,
+  scaler: Scaler,
+  log: FirstLog,
+}
+
+data FirstLog { scaling: Scaling, batch_count: Int, events: [Event] }
+
+pub fn Header.in_first_version(self) -> List<u8> {
+  bytes.encode(FirstHeader {
+    architecture: @architecture,
+    starting_checksum: @starting_checksum,
+    optimizer: @optimizer,
+    applied_steps: @applied_steps,
+    scaler: @scaler,
+    log: FirstLog { scaling: @log.scaling, batch_count: @log.batch_count, events: @log.events },
+  })
 }

@@ -68,6 +68,19 @@ test "a log reads back from JSON, and a damaged one is refused" {
   expect text.contains(good) and json.try_decode<RunLog>(text.replace(good, bad)) is none
 }
 
+// If this fails, logs that are already saved may not open.
+test "a log's JSON stays as it is" {
+  saved = [
+    `{"scaling":{"start":{"exponent":1},"floor":{"exponent":0},"ceiling":{"exponent":24},`,
+    `"growth_interval":2},"batch_count":6,"events":[`,
+    `{"batch":1,"was_skipped":true,"before":{"exponent":1},"after":{"exponent":0}},`,
+    `{"batch":2,"was_skipped":true,"before":{"exponent":0},"after":{"exponent":0}},`,
+    `{"batch":4,"was_skipped":false,"before":{"exponent":0},"after":{"exponent":1}}]}`,
+  ].join("")
+
+  expect json.encode(sample_log()) == saved and json.decode<RunLog>(saved) == sample_log()
+}
+
 // A log's fields, without its rules.
 data Forged is Json { scaling: Scaling, batch_count: Int, events: List<Event> }
 
