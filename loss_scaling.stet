@@ -133,6 +133,7 @@ pub type Moments = optimizer.Moments
 pub type Scaler = scaler.Scaler
 pub type RunLog = run_log.RunLog
 pub type Event = run_log.Event
+pub type Lowering = run_log.Lowering
 
 // Failures.
 pub type BadNetwork = network.BadNetwork

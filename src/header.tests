@@ -19,7 +19,13 @@ type ForgedMethod = sgd(Sgd) | adam(Adam)
 data Sgd { learning_rate: F32 = 0.5, momentum: F32 = 0.5 }
 data Adam { learning_rate: F32 = 0.5, beta1: F32 = 0.5, beta2: F32 = 0.5, epsilon: F32 = 0.5 }
 data ForgedScaler { scaling: Scaling, scale: Scale, clean_steps: Int }
-data ForgedLog { scaling: Scaling, batch_count: Int, events: List<run_log.Event> }
+
+data ForgedLog {
+  scaling: Scaling,
+  batch_count: Int,
+  events: List<run_log.Event>,
+  lowerings: List<run_log.Lowering>,
+}
 
 // Its third step doubled the scale, and its fourth was skipped.
 fn sample() -> Header {
@@ -48,6 +54,18 @@ test "a step counter, a scale or a count of clean steps that disagrees with the 
 
   other = Scaling(4.0, growth_interval: 4)
   expect not is_read_after(forged => { forged.scaler.scaling = other })
+}
+
+test "so is a floor that does" {
+  lower = Scaling(4.0, floor: 0.25, growth_interval: 3)
+  lowering = run_log.Lowering { batch: 5, floor: lower.floor }
+  (in_scaler, in_log) = (each(false, true), each(false, true))
+  is_read = is_read_after(forged => {
+    if in_scaler { forged.scaler.scaling = lower }
+    if in_log { forged.log.lowerings.push(lowering) }
+  })
+
+  expect is_read == (in_scaler == in_log)
 }
 
 test "a log that no run could have left is refused" {

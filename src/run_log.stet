@@ -19,24 +19,40 @@ Event is Shown {
   }
 }
 
+// The floor was lowered to `floor` when the run had taken `batch` steps, so it held from the batch
+// of that number on.
+pub data Lowering is Json, Bytes { batch: Int, floor: Scale }
+
 // Every batch that has no event was applied, and left the scale as it was.
 pub type RunLog {
+  // The settings that the run started with.
   pub readonly scaling: Scaling,
   pub readonly batch_count: Int,
   pub readonly events: List<Event>,
+  pub readonly lowerings: List<Lowering> = [],
 }
   claim @batch_count >= 0
   claim every event in @events { 0 <= event.batch < @batch_count }
   claim every i in 1..@events.size { @events[i - 1].batch < @events[i].batch }
 
+  claim every i, lowering in @lowerings {
+    lowering.floor.exponent < floor_after(@scaling, @lowerings, i).exponent
+  },
+    "a lowering doesn't lower the floor"
+  claim every lowering in @lowerings { 0 <= lowering.batch <= @batch_count }
+  claim every i in 1..@lowerings.size { @lowerings[i - 1].batch <= @lowerings[i].batch }
+
   // A log that's read back is tested against these too, so it's one that a run could leave.
   claim every i, event in @events { event.before == scale_after(@scaling, @events, i) },
     "an event doesn't start at the scale that the run had reached"
-  claim every event in @events { is_allowed(@scaling, event.after) },
+  // allow(slow-guard): each floor is below the last, so there are at most 173 lowerings
+  claim every event in @events { is_allowed(@scaling, @lowerings, event.batch, event.after) },
     "a scale isn't between the floor and the ceiling"
+  // allow(slow-guard): as above
   claim every event in @events {
     if event.was_skipped {
-      event.after.exponent == max(event.before.exponent - 1, @scaling.floor.exponent)
+      event.after.exponent
+        == max(event.before.exponent - 1, floor_at(@scaling, @lowerings, event.batch).exponent)
     }
   },
     "a skipped step doesn't halve the scale"
@@ -69,8 +85,18 @@ pub spec fn clean_since(events: [Event], count: Int) -> Int {
   if 0 < count <= events.size { events[count - 1].batch + 1 } else { 0 }
 }
 
-spec fn is_allowed(scaling: Scaling, scale: Scale) -> Bool {
-  scaling.floor.exponent <= scale.exponent <= scaling.ceiling.exponent
+// The floor once the first `count` lowerings have happened.
+spec fn floor_after(scaling: Scaling, lowerings: [Lowering], count: Int) -> Scale {
+  if 0 < count <= lowerings.size { lowerings[count - 1].floor } else { scaling.floor }
+}
+
+// The floor that held for a batch.
+spec fn floor_at(scaling: Scaling, lowerings: [Lowering], batch: Int) -> Scale {
+  floor_after(scaling, lowerings, lowerings.count(lowering => lowering.batch <= batch))
+}
+
+spec fn is_allowed(scaling: Scaling, lowerings: [Lowering], batch: Int, scale: Scale) -> Bool {
+  floor_at(scaling, lowerings, batch).exponent <= scale.exponent <= scaling.ceiling.exponent
 }
 
 // Whether this many clean steps in a row should already have doubled the scale.
@@ -79,7 +105,8 @@ spec fn is_overdue(scaling: Scaling, scale: Scale, clean_steps: Int) -> Bool {
 }
 
 RunLog is Equal
-pub RunLog is Json, Bytes
+pub RunLog is Json { omits_defaults = true }
+pub RunLog is Bytes
 
 internal fn RunLog.new(scaling: Scaling) -> RunLog {
   RunLog { scaling, batch_count: 0, events: [] }
@@ -104,9 +131,20 @@ internal fn RunLog.record(edit self, was_skipped: Bool, before: Scaler, after: S
   @batch_count += 1
 }
 
+// Notes that the floor is lower from the next batch on.
+internal fn RunLog.record_lowering(edit self, floor: Scale) {
+  proved require floor.exponent < @floor().exponent
+
+  @lowerings.push(Lowering { batch: @batch_count, floor })
+}
+
+// The floor that the run has now.
+fn RunLog.floor(self) -> Scale { @lowerings.last()?.floor else @scaling.floor }
+
 // Whether the logged run leaves its scaler in this state.
 pub spec fn RunLog.leads_to(self, scaler: Scaler) -> Bool {
-  scaler.scaling == @scaling
+  scaler.scaling.matches_but_for_floor(@scaling)
+    and scaler.scaling.floor == floor_after(@scaling, @lowerings, @lowerings.size)
     and scaler.scale == scale_after(@scaling, @events, @events.size)
     and scaler.clean_steps == @batch_count - clean_since(@events, @events.size)
 }
@@ -121,6 +159,7 @@ pub spec fn RunLog.follows(
 ) -> Bool {
   event = Event { batch: earlier.batch_count, was_skipped, before, after }
   @scaling == earlier.scaling
+    and @lowerings == earlier.lowerings
     and @batch_count == earlier.batch_count + 1
     and @events
       == if was_skipped or before != after { earlier.events + [event] } else { earlier.events }
@@ -145,7 +184,7 @@ internal fn RunLog.is_stalled(self) -> Bool {
       if i < at { other.batch < event.batch }
     }
 
-    if not (event.batch == batch and event.was_skipped and event.before == @scaling.floor) {
+    if not (event.batch == batch and event.was_skipped and event.before == @floor()) {
       return false
     }
   }
@@ -153,13 +192,15 @@ internal fn RunLog.is_stalled(self) -> Bool {
   true
 }
 
-// The last 100 steps all ran at the floor, and were all skipped.
+// The last 100 steps all ran at the floor that the run has now, and were all skipped.
 pub spec fn RunLog.ends_in_stall(self) -> Bool { @skipped_at_floor_since(@batch_count - 100) }
 
 spec fn RunLog.skipped_at_floor_since(self, first: Int) -> Bool {
   every batch in first..@batch_count {
     any event in @events {
-      event.batch == batch and event.was_skipped and event.before == @scaling.floor
+      event.batch == batch
+        and event.was_skipped
+        and event.before == floor_after(@scaling, @lowerings, @lowerings.size)
     }
   }
 }
@@ -167,7 +208,7 @@ spec fn RunLog.skipped_at_floor_since(self, first: Int) -> Bool {
 // Returns the scale that a batch ran at, or none if the run had no such batch.
 pub fn RunLog.scale_at(self, batch: Int) -> Scale? {
   claim (result is not none) == (0 <= batch < @batch_count)
-  claim if result is some(scale) { is_allowed(@scaling, scale) }
+  claim if result is some(scale) { is_allowed(@scaling, @lowerings, batch, scale) }
 
   // It's the scale that the events before that batch left.
   claim every count in 0..=@events.size {

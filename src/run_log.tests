@@ -1,9 +1,15 @@
 // What happened at one batch, whether or not it was an event.
 data Row { was_skipped: Bool, before: Scale, after: Scale }
 
-fn logged(scaling: Scaling, overflows: [Bool]) -> (RunLog, List<Row>) {
+fn logged(scaling: Scaling, overflows: [Bool], lowerings: [Lowering] = []) -> (RunLog, List<Row>) {
   var log = RunLog(scaling), scaler = Scaler(scaling), rows = List<Row>()
-  for was_skipped in overflows {
+  for batch in 0..=overflows.size {
+    for due in lowerings.filter(planned => planned.batch == batch) {
+      scaler.lower_floor(due.floor)
+      log.record_lowering(due.floor)
+    }
+
+    was_skipped = overflows.get(batch) else break
     before = scaler
     if was_skipped { scaler.record_overflow() } else { scaler.record_clean_step() }
     log.record(was_skipped, before, scaler)
@@ -82,10 +88,10 @@ test "a log's JSON stays as it is" {
 }
 
 // A log's fields, without its rules.
-data Forged is Json { scaling: Scaling, batch_count: Int, events: List<Event> }
+data Forged is Json { scaling: Scaling, batch_count: Int, events: [Event], lowerings: [Lowering] }
 
-fn read_back(batch_count: Int, events: [Event]) -> RunLog? {
-  forged = Forged { scaling: narrow_scaling(), batch_count, events: copy events }
+fn read_back(batch_count: Int, events: [Event], lowerings: [Lowering] = []) -> RunLog? {
+  forged = Forged { scaling: narrow_scaling(), batch_count, events, lowerings }
   json.try_decode<RunLog>(json.encode(forged))
 }
 
@@ -142,6 +148,55 @@ test "a short log is read exactly if some run leaves it" {
 
     for tried in tries {
       expect (read_back(batch_count, tried) is not none) == real.has(tried)
+    }
+  }
+}
+
+fn lowering(batch: Int, floor: scale.Exponent) -> Lowering {
+  Lowering { batch, floor: Scale { exponent: floor } }
+}
+
+test "a log keeps its skips at the old floor, and reads back with its lowerings" {
+  (log, _) = logged(narrow_scaling(), [true; 4], [lowering(2, 0), lowering(4, -48)])
+  expect log.events.map(event => "{event}") == [
+    "batch 0: skipped, scale 2^2 -> 2^1",
+    "batch 1: skipped, scale stays at 2^1",
+    "batch 2: skipped, scale 2^1 -> 2^0",
+    "batch 3: skipped, scale stays at 2^0",
+  ]
+
+  expect log.scaling == narrow_scaling() and log.lowerings == [lowering(2, 0), lowering(4, -48)]
+  expect json.decode<RunLog>(json.encode(log)) == log
+}
+
+test "a lowering is no difference between two runs until it changes a step" {
+  (plain, _) = logged(narrow_scaling(), [true; 3])
+  expect plain.first_difference(logged(narrow_scaling(), [true; 3], [lowering(0, 0)]).0) == 1
+  expect plain.first_difference(logged(narrow_scaling(), [true; 3], [lowering(3, 0)]).0) is none
+}
+
+test "a log is refused if its floor rises, or is lowered out of order or outside the run" {
+  expect read_back(1, [], [lowering(0, 0), lowering(1, -1), lowering(1, -2)]) is not none
+
+  expect read_back(1, [], [lowering(0, each(1, 2))]) is none
+  expect read_back(1, [], [lowering(0, -1), lowering(1, each(-1, 0))]) is none
+  expect read_back(1, [], [lowering(1, 0), lowering(0, -1)]) is none
+  expect read_back(1, [], [lowering(each(-1, 2, Int.min_value(), Int.max_value()), 0)]) is none
+}
+
+test "a short log is read exactly with the lowerings that could have left it" {
+  var plans: List<List<Lowering>> = [[]]
+  for first in 0..=4 {
+    plans.extend([[lowering(first, 0)], [lowering(first, -1)]])
+    for second in first..=4 { plans.push([lowering(first, 0), lowering(second, -1)]) }
+  }
+
+  bits = each(0..16)
+  overflows = List.filled_by(4, i => ((bits >> i) & 1) == 1)
+  real = plans.map(plan => logged(narrow_scaling(), overflows, plan).0.events)
+  for events in real {
+    for i, plan in plans {
+      expect (read_back(4, events, plan) is not none) == (events == real[i])
     }
   }
 }

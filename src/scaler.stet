@@ -62,7 +62,13 @@ pub fn Scaling.new(
   Scaling { start: first, floor: lowest, ceiling: highest, growth_interval }
 }
 
+// Whether these are the other's settings, apart from perhaps the floor.
+internal fn Scaling.matches_but_for_floor(self, other: Scaling) -> Bool {
+  @start == other.start and @ceiling == other.ceiling and @growth_interval == other.growth_interval
+}
+
 pub type Scaler {
+  // Its floor is the one that holds now, which may have been lowered.
   pub readonly scaling: Scaling,
   pub readonly scale: Scale,
   // The clean steps since the last overflow or change of scale.
@@ -99,6 +105,14 @@ pub fn Scaler.record_clean_step(edit self) {
   }
 }
 
+internal fn Scaler.lower_floor(edit self, floor: Scale) {
+  proved require floor.exponent <= @scaling.floor.exponent
+
+  claim @follows_lowering(old self, floor)
+
+  @scaling = Scaling { ..@scaling, floor }
+}
+
 // An overflow halves the scale, as far as the floor allows, and restarts the count.
 pub spec fn Scaler.follows_overflow(self, before: Scaler) -> Bool {
   @scaling == before.scaling
@@ -117,4 +131,12 @@ pub spec fn Scaler.follows_clean_step(self, before: Scaler) -> Bool {
     } else {
       @scale == before.scale and @clean_steps == before.clean_steps + 1
     }
+}
+
+// Lowering the floor changes nothing else.
+pub spec fn Scaler.follows_lowering(self, before: Scaler, floor: Scale) -> Bool {
+  @scaling.floor == floor
+    and @scaling.matches_but_for_floor(before.scaling)
+    and @scale == before.scale
+    and @clean_steps == before.clean_steps
 }
