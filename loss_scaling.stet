@@ -143,6 +143,7 @@ pub type BadInputs = batch.BadInputs
 pub type BadBatch = batch.BadBatch
 pub type BadOptimizer = optimizer.BadOptimizer
 pub type BadScaling = scaler.BadScaling
+pub type FloorError = trainer.FloorError
 pub type TrainingError = trainer.TrainingError
 pub type SaveError = checkpoint.SaveError
 pub type BadCheckpoint = checkpoint.BadCheckpoint

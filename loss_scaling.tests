@@ -246,6 +246,127 @@ test "a trainer stalls on 100 skips in a row at the floor, however its steps are
   }
 }
 
+fn usual_trainer() -> Trainer {
+  Trainer(line(), Optimizer.sgd(0.125, momentum: 0.5), Scaling(4.0, growth_interval: 3))
+}
+
+test "once the floor is lowered, overflows halve the scale as far as the new one" {
+  var trainer = usual_trainer()
+  for _ in 0..2 { expect trainer.step(big_batch()).was_skipped }
+  expect trainer.scaler.scale.value() == 1.0 and trainer.floor().value() == 1.0
+
+  trainer.lower_floor(0.25)
+  expect trainer.scaler.scale.value() == 1.0 and trainer.floor().value() == 0.25
+  for halved in [F32(0.5), 0.25] {
+    expect trainer.step(big_batch()).was_skipped and trainer.scaler.scale.value() == halved
+  }
+
+  expect not trainer.step(big_batch()).was_skipped and trainer.network.weights == [24_992.0, 1.25]
+}
+
+test "lowering the floor isn't a step, and a pending one can still be finished" {
+  var trainer = usual_trainer()
+  for _ in 0..2 { _ = trainer.step(small_batch()) }
+
+  var early = copy trainer
+  pending = early.begin_step(small_batch())
+  _ = early.lower_floor(0.25) catch _ {}
+  _ = early.finish_step(pending)
+
+  trainer.lower_floor(0.25)
+  expect trainer.network.weights == [0.5, 0.5] and trainer.moments.first == [-2.0, -2.0]
+  expect trainer.applied_steps == 2 and trainer.log.batch_count == 2
+  expect trainer.scaler.scale.value() == 4.0 and trainer.scaler.clean_steps == 2
+
+  _ = trainer.step(small_batch())
+  expect trainer.network.weights == [0.625, 0.625] and trainer.scaler.scale.value() == 8.0
+  expect early == trainer
+}
+
+test "a pending step that overflows is finished under the new floor" {
+  var trainer = line_trainer()
+  pending = trainer.begin_step(big_batch())
+  _ = trainer.lower_floor(0.25) catch _ {}
+  expect trainer.finish_step(pending).was_skipped and trainer.scaler.scale.value() == 0.5
+}
+
+test "a trainer stalls at its new floor" {
+  var trainer = usual_trainer()
+  trainer.lower_floor(0.5)
+  expect trainer.train(_ => big_batch()) fails :stalled(102, _, _)
+  expect trainer.log.events[..4].map(event => event.after.value()) == [2.0, 1.0, 0.5, 0.5]
+}
+
+test "a lower floor ends a stall, and skips at the old one don't count toward the next" {
+  var trainer = usual_trainer()
+  expect trainer.train(_ => big_batch()) fails :stalled(101, _, _)
+  trainer.lower_floor(1.0)
+  expect trainer.is_stalled()
+
+  trainer.lower_floor(0.5)
+  expect not trainer.is_stalled()
+  expect trainer.train(_ => none) succeeds
+  expect trainer.train(_ => big_batch()) fails :stalled(202, _, _)
+
+  trainer.lower_floor(0.25)
+  trainer.train(n => if n < 205 { big_batch() } else { none })
+  expect trainer.network.weights == [24_992.0, 1.25]
+}
+
+type FloorExponent = Int where -6 <= it <= 3
+type Move = small | big | huge | floor(FloorExponent)
+type Moves = List<Move> where it.size <= 40
+
+test "a run whose floor is lowered agrees with the spec's words, and is replayed from its log" (
+  moves: Moves,
+) {
+  (sgd, scaling) = (Optimizer.sgd(1e-12), Scaling(2.0, floor: 2.0, growth_interval: 2))
+  var trainer = Trainer(line(), sgd, scaling), batches = List<Batch>()
+  var scale = 2.0, floor = 2.0, clean = 0
+  for move in moves {
+    if move is :floor(exponent) {
+      wanted = 2.0.powi(exponent)
+      if wanted > floor {
+        expect trainer.lower_floor(wanted) fails :higher
+      } else {
+        trainer.lower_floor(wanted)
+        floor = wanted
+      }
+    } else {
+      batch = match move {
+        :small => small_batch()
+        :big => big_batch()
+        else => Batch { inputs: [1.0], targets: :values([1e30]) }
+      }
+
+      batches.push(batch)
+      (scale, clean) = if trainer.step(batch).was_skipped {
+        (max(scale / 2.0, floor), 0)
+      } else if clean == 1 {
+        (scale * 2.0, 0)
+      } else {
+        (scale, clean + 1)
+      }
+    }
+
+    expect F64(trainer.floor().value()) == floor and F64(trainer.scaler.scale.value()) == scale
+    expect trainer.scaler.clean_steps == clean
+  }
+
+  log = json.decode<RunLog>(json.encode(trainer.log))
+  var replay = Trainer(line(), sgd, log.scaling)
+  for lowering in log.lowerings {
+    while replay.log.batch_count < lowering.batch {
+      _ = replay.step(batches[replay.log.batch_count])
+    }
+
+    replay.lower_floor(lowering.floor.value())
+  }
+
+  replay.train(n => batches.get(n))
+  expect replay == trainer
+}
+
 test "a failure's message says what's wrong, and where" {
   layer = BadNetwork.bad_layer(2, :kernel_exceeds_input)
   expect "{layer}" == "layer 2 can't be built: its kernel is larger than its padded input"
@@ -255,6 +376,8 @@ test "a failure's message says what's wrong, and where" {
   expect "{BadBatch.wrong_target_count(4, 3)}" == "the batch needs 4 targets, and has 3"
   expect "{BadWeights.wrong_count(4, 3)}" == "the network has 4 weights, and not 3"
   expect "{BadScaling.bad_floor}" == "the floor has to be a power of two from 2^-48 to 2^125"
+  expect "{FloorError.bad_floor}" == "the floor has to be a power of two from 2^-48 to 2^125"
+  expect "{FloorError.higher}" == "the floor can be lowered, but not raised"
   expect "{BadOptimizer.bad_epsilon}" == "epsilon has to be finite and at least 1e-15"
 }
 

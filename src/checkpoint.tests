@@ -4,7 +4,7 @@ import sim
 import system { FakeDisk }
 import tasks
 import ./optimizer { Moments, Optimizer }
-import ./samples { point, trained_line }
+import ./samples { lowered_line, point, trained_line }
 import ./scaler { Scaling }
 
 with Fs, Disk, FileInfo, FileControl = FakeDisk.new()
@@ -50,6 +50,53 @@ test "version 1 of the format stays as it is" {
     ].join("")
 
   expect opened_trainer() == trained_line(3)
+}
+
+test "so does version 2, which a lowered floor needs" {
+  expect codec.hex(saved(lowered_line(3)))
+    == [
+      "4c6f73735363616c02000000bf000000000000003dd26c01",
+      "86010bf153006e588ec09b50cf82e81ea396a103df38a1ca7df301c0de9de083ff6e9d9398fb0101",
+      "010084ec213bbfe7d55cf18465219741f461fab481b7e618180381b7e60281b7e600a102fab4f8c5",
+      "81b7e6210303a304a76636aff8c57bc781b7e601010081b7e60281b7e600010181b7e60181b7e600",
+      "010281b7e60083ec21e69ee4c08465219741f461fab481b7e618180381b7e60281b7e62181b7e600",
+      "0081755cc1a0c58257cb95dfe10000003fe10000003e1fc0ca824265736ab6",
+      "00000000000000000000000000000000",
+      "67792e68d4c1fc92",
+    ].join("")
+
+  expect opened_trainer() == lowered_line(3)
+}
+
+test "a checkpoint keeps a lowered floor, even after skips at the old one" {
+  _ = saved(lowered_line(each(2, 3, 102)))
+  var trainer = opened_trainer()
+  expect trainer.floor().value() == 0.25 and opened_network().weights == [0.0, 0.0]
+  expect trainer.lower_floor(0.5) fails :higher
+
+  for _ in 0..3 { _ = trainer.step(point(20_000.0, 5.0)) }
+  expect trainer.network.weights == [24_992.0, 1.25]
+}
+
+test "a floor that's refused, or that's the same, changes no byte of a checkpoint" {
+  var trainer = trained_line(0)
+  before = saved(trainer)
+  expect trainer.lower_floor(2.0) fails :higher
+  expect saved(trainer) == before
+
+  too_low = 0.5.powi(49)
+  for floor in [0.3, 0.0, -1.0, too_low, 3.0, 2.0.powi(126), F64.infinity(), F64.nan()] {
+    expect trainer.lower_floor(floor) fails :bad_floor
+    expect saved(trainer) == before
+  }
+
+  trainer.lower_floor(1.0)
+  expect saved(trainer) == before
+
+  trainer.lower_floor(0.25)
+  expect trainer.lower_floor(0.5) fails :higher
+  trainer.lower_floor(2.0 * too_low)
+  expect trainer.floor().exponent == -48
 }
 
 test "a trainer that's saved after any number of batches ends as the unbroken one does" {
@@ -100,7 +147,7 @@ test "both ways of opening refuse a checkpoint that's cut short, lengthened or c
 }
 
 test "the reason tells missing, unreadable, damaged and an unknown version apart" {
-  var later = concat(["LossScal", u32(2).le_bytes(), u64(0).le_bytes()])
+  var later = concat(["LossScal", u32(3).le_bytes(), u64(0).le_bytes()])
   later.put_le32(crc.crc32(0, later))
   Fs.files["later"] = later
   Fs.files["folder/notes"] = copy "This isn't a checkpoint, though it's long enough.".bytes
@@ -111,7 +158,7 @@ test "the reason tells missing, unreadable, damaged and an unknown version apart
   expect_refusal("secret", :unreadable(io.Error { path: "secret", reason: :denied }))
   expect_refusal("folder", :unreadable(io.Error { path: "folder", reason: :is_folder }))
   expect_refusal("folder/notes", :damaged)
-  expect_refusal("later", :unknown_version(2))
+  expect_refusal("later", :unknown_version(3))
 }
 
 test "a save to a full disk fails, and leaves the last checkpoint" {

@@ -6,6 +6,9 @@
 // | numbers  | any   | the weights, the first moments and the second moments, at 4 bytes each     |
 // | checksum | 8     | the CRC-64 of everything before it                                         |
 //
+// Version 2 adds the lowerings of the floor to the header's log. A trainer that has none is still
+// written in version 1, so that programs with an older copy of this package can open it.
+//
 // A later version has to keep the prefix, which is how this one tells it from damage.
 import bytes
 import crc
@@ -16,7 +19,7 @@ import ./optimizer { Moments }
 import ./trainer { Trainer }
 
 const signature = "LossScal"
-const version: u32 = 1
+const latest_version: u32 = 2
 const prefix_size = 24
 
 // No run lives to take this many steps, and a trainer with many more could overflow its counts.
@@ -24,7 +27,12 @@ const max_batches = 1 << 62
 
 // Passes `add` the trainer's checkpoint, a piece at a time.
 pub fn encode<E>(trainer: Trainer, add: fn([u8]) fails E) fails E {
-  header = Header.of(trainer).in_first_version()
+  (version, header) = if trainer.log.lowerings.is_empty() {
+    (u32(1), Header.of(trainer).in_first_version())
+  } else {
+    (latest_version, bytes.encode(Header.of(trainer)))
+  }
+
   prefix = prefix_for(version, u64(header.size))
   add(prefix)
   add(header)
@@ -126,7 +134,7 @@ fn header_size_in(prefix: [u8]) -> Size fails BadCheckpoint {
 
   (found_version, size) = (prefix.load_le32(8), prefix.load_le64(12))
   if prefix != prefix_for(found_version, size) { fail :damaged }
-  if found_version != version { fail :unknown_version(found_version) }
+  if not (1 <= found_version <= latest_version) { fail :unknown_version(found_version) }
   Size.of(size) else fail :damaged
 }
 

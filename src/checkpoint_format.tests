@@ -31,7 +31,7 @@ fn expect_round_trip(trainer: Trainer, chunk_size: Size) {
   expect restored.network.architecture == trainer.network.architecture
 
   least = 4 * (weights.size + moments.first.size + moments.second.size)
-  listed = header.architecture.layers.size + header.log.events.size
+  listed = header.architecture.layers.size + header.log.events.size + header.log.lowerings.size
   expect least <= file.size <= least + 1000 + 100 * listed
 }
 
@@ -67,6 +67,18 @@ test "so does one whose weights fill some blocks, or just fail to" {
   expect_round_trip(trainer, 100_003)
 }
 
+test "so does one whose floor has been every one that there is, with a skip at each" {
+  highest = F64(Scale { exponent: scale.max_exponent }.value())
+  var trainer = Trainer(samples.line(), any_optimizer(), Scaling(highest, highest, highest))
+  for exponent in reverse scale.min_exponent..scale.max_exponent {
+    trainer.lower_floor(Scale { exponent }.value())
+    for _ in 0..2 { _ = trainer.step(samples.point(1.0, 1e30)) }
+  }
+
+  expect trainer.log.lowerings.size == 173 and trainer.log.events.size == 346
+  expect_round_trip(trainer, 4096)
+}
+
 test "only the numbers that are asked for are kept" {
   (file, no_moments) = (encoded(samples.trained_line(2)), Moments { first: [], second: [] })
   expect decoded(file, :weights).weights == [0.5, 0.5]
@@ -80,16 +92,17 @@ test "a checkpoint that's cut short, lengthened or changed in any bit is damaged
 }
 
 test "another version is told from damage, whatever follows its prefix" (rest: List<u8>) {
-  expect decoded(prefix_for(2, u64.max_value()) + rest) fails :unknown_version(2)
+  other = each(0, 3)
+  expect decoded(prefix_for(u32(other), u64.max_value()) + rest) fails :unknown_version(other)
 }
 
 test "a header's size is never taken on trust" (size: u64, rest: List<u8>) {
-  expect decoded(prefix_for(version, size) + rest) fails :damaged
+  expect decoded(prefix_for(each(1, 2), size) + rest) fails :damaged
 }
 
 // A checkpoint with any contents, whose checksums are right.
 fn forged(header: [u8], values: [F32]) -> List<u8> {
-  var file = prefix_for(version, u64(header.size)) + header
+  var file = prefix_for(latest_version, u64(header.size)) + header
   file.put_le32s(values, value => value.bits())
   file.put_le64(crc.crc64(0, file))
   file
@@ -185,7 +198,14 @@ test "a trainer whose counts could overflow is refused, and any other can take a
 test "a header with any byte changed, and its checksums mended, is refused or can be trained" (
   byte: u8,
 ) {
-  original = bytes.encode(Header.of(samples.trained_line(4)))
+  set_time_limit(120s)
+
+  original = if each(true, false) {
+    Header.of(samples.trained_line(4)).in_first_version()
+  } else {
+    bytes.encode(Header.of(samples.lowered_line(3)))
+  }
+
   for at in 0..original.size {
     var changed = copy original
     changed[at] = byte

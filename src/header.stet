@@ -31,8 +31,8 @@ pub fn Header.of(trainer: Trainer) -> Header {
   }
 }
 
-// A header as version 1 of the format has it, whatever a log has gained since. Its bytes are read
-// back as a Header.
+// A header as version 1 of the format has it, with no lowerings in its log. Its bytes are read back
+// as a Header.
 data FirstHeader is Bytes {
   architecture: Architecture,
   starting_checksum: u64,
@@ -45,6 +45,8 @@ data FirstHeader is Bytes {
 data FirstLog { scaling: Scaling, batch_count: Int, events: [Event] }
 
 pub fn Header.in_first_version(self) -> List<u8> {
+  proved require @log.lowerings.is_empty()
+
   bytes.encode(FirstHeader {
     architecture: @architecture,
     starting_checksum: @starting_checksum,

@@ -114,6 +114,14 @@ pub fn trained_line(steps: Int) -> Trainer {
   trainer
 }
 
+// The same trainer, whose floor was lowered to 1/4 after some steps that overflowed.
+pub fn lowered_line(skips: Int) -> Trainer {
+  var trainer = trained_line(0)
+  for _ in 0..skips { _ = trainer.step(point(20_000.0, 5.0)) }
+  trainer.lower_floor(0.25)
+  trainer
+}
+
 // Two convolutions and a dense layer.
 pub fn small_convolutions() -> Network {
   Network(Shape { height: 5, width: 4, channels: 2 }, [

@@ -7,9 +7,9 @@ import ./header { Header }
 import ./network { Network }
 import ./numbers
 import ./optimizer { Moments, Optimizer, Values }
-import ./run_log { RunLog }
+import ./run_log { Lowering, RunLog }
 import ./scale { Scale }
-import ./scaler { Scaler, Scaling }
+import ./scaler { BadScaling, Scaler, Scaling }
 
 pub type Trainer {
   // It holds the master weights, which a pending step shares without copying them.
@@ -62,6 +62,18 @@ TrainingError is Shown {
       :diverged => "a weight grew too large for an F32, so the learning rate is far too high"
       :stalled(batch, _, _) =>
         "stalled at batch {batch}: lower the floor or the learning rate, or normalize the data"
+    }
+  }
+}
+
+// Why a trainer's floor couldn't be lowered.
+pub type FloorError = bad_floor | higher
+
+FloorError is Shown {
+  fn text(self) -> Text {
+    match self {
+      :bad_floor => "{BadScaling.bad_floor}"
+      :higher => "the floor can be lowered, but not raised"
     }
   }
 }
@@ -208,11 +220,66 @@ pub fn Trainer.has_diverged(self) -> Bool {
   batch.find_not_finite(@network.weights) is not none
 }
 
-// Whether the last 100 steps all ran at the floor and were all skipped. An applied step ends that.
+// Whether the last 100 steps all ran at the floor and were all skipped. An applied step ends that,
+// and so does lowering the floor.
 pub fn Trainer.is_stalled(self) -> Bool {
   claim result == @log.ends_in_stall()
 
   @log.is_stalled()
+}
+
+// The lowest that an overflow can take the scale.
+pub fn Trainer.floor(self) -> Scale { @scaler.scaling.floor }
+
+// Lets an overflow halve the scale as far as `floor`, which is a power of two from 2^-48 up to the
+// floor that it has now. This isn't a step, and a pending one can still be finished.
+pub fn Trainer.lower_floor(edit self, floor: F64) fails FloorError {
+  claim match Scale.of(floor) {
+    none => fails FloorError.bad_floor
+    some(wanted) => if wanted.exponent > (old self).floor().exponent {
+      fails FloorError.higher
+    } else {
+      succeeds and @follows_lowering(old self, wanted)
+    }
+  }
+
+  claim if fails or @floor() == (old self).floor() { identical(self, old self) }
+
+  lower = Scale.of(floor) else fail :bad_floor
+  if lower.exponent > @floor().exponent { fail :higher }
+  @lower_floor_to(lower)
+}
+
+internal fn Trainer.lower_floor_to(edit self, floor: Scale) {
+  proved require floor.exponent <= @floor().exponent
+
+  claim @follows_lowering(old self, floor)
+  claim if floor == (old self).floor() { identical(self, old self) } else { not @is_stalled() }
+
+  if floor == @floor() { return }
+
+  @scaler.lower_floor(floor)
+  @log.record_lowering(floor)
+}
+
+// The trainer is as it was before, apart from its floor and the log's note of any change to that.
+pub spec fn Trainer.follows_lowering(self, before: Trainer, floor: Scale) -> Bool {
+  lowering = Lowering { batch: before.log.batch_count, floor }
+  identical(@network, before.network)
+    and @starting_checksum == before.starting_checksum
+    and identical(@optimizer, before.optimizer)
+    and identical(@moments, before.moments)
+    and @applied_steps == before.applied_steps
+    and @scaler.follows_lowering(before.scaler, floor)
+    and @log.scaling == before.log.scaling
+    and @log.batch_count == before.log.batch_count
+    and @log.events == before.log.events
+    and @log.lowerings
+      == if floor == before.floor() {
+        before.log.lowerings
+      } else {
+        before.log.lowerings + [lowering]
+      }
 }
 
 // Trains on one batch.
