@@ -56,18 +56,25 @@ fn Setup.of(take network: Network, optimizer: Optimizer, scaling: Scaling) -> Se
   Setup { architecture: network.architecture, starting_checksum, optimizer, scaling }
 }
 
+// The trainer is of this run, though its floor may still be higher.
 spec fn Setup.describes(self, trainer: Trainer) -> Bool {
   trainer.network.architecture == @architecture
     and trainer.starting_checksum == @starting_checksum
     and identical(trainer.optimizer, @optimizer)
-    and trainer.log.scaling == @scaling
+    and trainer.scaler.scaling.start == @scaling.start
+    and trainer.scaler.scaling.floor.exponent >= @scaling.floor.exponent
+    and trainer.scaler.scaling.ceiling == @scaling.ceiling
+    and trainer.scaler.scaling.growth_interval == @scaling.growth_interval
 }
 
 fn Setup.difference(self, header: Header) -> Difference? {
   if header.architecture != @architecture { return :layers }
   if header.starting_checksum != @starting_checksum { return :starting_weights }
   if not header.optimizer.is_identical_to(@optimizer) { return :optimizer }
-  if header.log.scaling != @scaling { return :scaling }
+
+  saved = header.scaler.scaling
+  if not @scaling.matches_but_for_floor(saved) { return :scaling }
+  if @scaling.floor.exponent > saved.floor.exponent { return :scaling }
   none
 }
 
@@ -127,7 +134,8 @@ spec fn is_in_checkpoint(trainer: Trainer) -> Bool {
   }
 }
 
-// Returns the trainer of the checkpoint, or else a new one, which it has saved.
+// Returns the trainer of the checkpoint, or else a new one. It saves one that's new, or whose floor
+// it has lowered.
 fn start(
   take network: Network,
   optimizer: Optimizer,
@@ -136,7 +144,18 @@ fn start(
   name: Str,
 ) -> Trainer fails CheckpointError | TrainingError {
   // Either way, it's a trainer of this run.
-  claim if succeeds { Setup.of(old network, optimizer, scaling).describes(result) }
+  claim if succeeds {
+    Setup.of(old network, optimizer, scaling).describes(result) and result.scaler.scaling == scaling
+  }
+
+  // A checkpoint loses nothing but its higher floor.
+  claim if succeeds {
+    every resume returned found { result.follows_lowering(found, scaling.floor) }
+  }
+
+  claim before checkpoint.save(saved, _, _) {
+    every resume returned found { saved.follows_lowering(found, scaling.floor) }
+  }
 
   // Opening a link that leads nowhere fails as missing, but the checkpoint may be on a disk that
   // isn't mounted yet. This finds the link itself.
@@ -146,7 +165,15 @@ fn start(
 
   if exists {
     setup = Setup.of(network, optimizer, scaling)
-    return resume(setup, folder.readable, name)
+    var resumed = resume(setup, folder.readable, name)
+    if resumed.floor() != scaling.floor {
+      resumed.lower_floor_to(scaling.floor)
+
+      // If this waited until a save was due, a run that was killed could go back to its old floor.
+      save(resumed, folder, name)
+    }
+
+    return resumed
   }
 
   trainer = Trainer(network, optimizer, scaling)

@@ -1,7 +1,7 @@
 import sim
 import system { FakeDisk }
 import ./layer { Layer, Shape }
-import ./samples { line, point, trained_line }
+import ./samples { line, lowered_line, point, trained_line }
 
 with Fs, Disk, FileInfo, FileControl = FakeDisk.new()
 
@@ -187,6 +187,73 @@ test "another run's checkpoint is refused for the first thing that differs" {
   expect Plan { ..usual(), interval: 3 }.run(small_batches) == ended
 }
 
+fn with_floor(floor: F64) -> Plan {
+  Plan { ..usual(), scaling: Scaling(4.0, floor, growth_interval: 3) }
+}
+
+fn big_batches(number: Int, count: Int) -> Batch? {
+  if number < count { big() } else { none }
+}
+
+test "a run with a lower floor goes on from the checkpoint, and then a higher one is refused" {
+  _ = usual().run(n => big_batches(n, 2))
+  var by_hand = lowered_line(2)
+  by_hand.train(n => big_batches(n, 5))
+  expect by_hand.network.weights == [24_992.0, 1.25]
+
+  for first in [2, 5] {
+    var asked = List<Int>()
+    ended = with_floor(0.25).run(number => {
+      asked.push(number)
+      big_batches(number, 5)
+    })
+
+    expect asked == List.filled_by(6 - first, i => first + i)
+    expect ended == by_hand and saved() == by_hand
+  }
+
+  for floor in [0.5, 1.0, 2.0] { expect_refusal(with_floor(floor), :another_run(:scaling)) }
+}
+
+test "a lower floor excuses no other difference" {
+  _ = usual().run(n => big_batches(n, 2))
+  _ = with_floor(0.25).run(n => big_batches(n, 5))
+  for scaling in [
+    Scaling(4.0, floor: 0.125, growth_interval: 4),
+    Scaling(2.0, floor: 0.125, growth_interval: 3),
+    Scaling(4.0, floor: 0.125, ceiling: 8.0, growth_interval: 3),
+  ] {
+    expect_refusal(Plan { ..usual(), scaling }, :another_run(:scaling))
+  }
+
+  var lower = with_floor(0.125)
+  faster = Optimizer.sgd(0.25, momentum: 0.5)
+  expect_refusal(Plan { ..lower, optimizer: faster }, :another_run(:optimizer))
+  expect_refusal(Plan { ..lower, network: line(:tanh) }, :another_run(:layers))
+  lower.network.set_weights([1.0, 0.0])
+  expect_refusal(lower, :another_run(:starting_weights))
+}
+
+test "a stalled run goes on with a lower floor, which it saves before it asks for a batch" {
+  expect usual().run(_ => big()) fails :stalled(101, _, _)
+  expect with_floor(0.5).run(_ => big()) fails :stalled(202, _, _)
+
+  ended = with_floor(0.25).run(number => {
+    expect number >= 203 and saved().floor().value() == 0.25
+    big_batches(number, 205)
+  })
+
+  expect ended.network.weights == [24_992.0, 1.25] and saved() == ended
+  expect ended.log.lowerings.map(lowering => lowering.batch) == [102, 203]
+}
+
+test "a lower floor that can't be saved stops the run, and leaves the checkpoint" {
+  before = usual().run(small_batches)
+  Fs.free_bytes = 0
+  expect with_floor(0.25).run(never_asked) fails :not_saved(_, _, _)
+  expect saved() == before
+}
+
 test "another shape of input counts, even where a dense layer can't tell" {
   flat = Network(Shape { channels: 6 }, [Layer.dense(1)])
   wide = Network(Shape { width: 3, channels: 2 }, [Layer.dense(1)])
@@ -269,4 +336,21 @@ test "so it does if the power fails at any point, again and again" with Progress
   }
 
   expect_short_run_to_recover()
+}
+
+fn lowered_run() -> Trainer {
+  Plan { ..with_floor(0.25), interval: 2 }.run(n => big_batches(n, 6))
+}
+
+test "whatever fails as a run lowers its floor, it ends as the unbroken one" {
+  _ = usual().run(n => big_batches(n, 3))
+  simulate(() => sim.with_crashes(() => {
+    _ = lowered_run() catch _ {}
+  }))
+
+  Disk.restart(Sim.below(9))
+
+  var unbroken = lowered_line(3)
+  unbroken.train(n => big_batches(n, 6))
+  expect lowered_run() == unbroken and saved() == unbroken
 }
