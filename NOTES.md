@@ -72,9 +72,10 @@
   most 1 KB more, plus 100 for each layer, logged event and lowering of the floor.
 - A checkpoint is in version 2 of the format if its floor was ever lowered, and otherwise in version 1.
 - A checkpoint that no trainer could have left is refused as damaged, even by `open_network`. That's
-  one with a setting or a layer that would be refused, a log that breaks a rule, or a scale or a count
-  that disagrees with the log. So is one with a weight or a moment that isn't finite, a subnormal
-  moment, a negative mean square, or a weight or a moment that moved before any step was applied.
+  one with a setting or a layer that would be refused, a log that breaks a rule, or a scale, a floor or
+  a count that disagrees with the log. So is one with a weight or a moment that isn't finite, a
+  subnormal moment, a negative mean square, or a weight or a moment that moved before any step was
+  applied.
 - So is one of more than 2^62 batches, which no run lives to reach, since its counts could overflow.
 - A checkpoint whose version number was changed is damaged, and not of an unknown version.
 - A run only starts afresh if nothing at all has the checkpoint's name. An empty file, a folder or a

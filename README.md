@@ -43,7 +43,7 @@ To run it: `stet build demo/main.stet -o tmp/demo && tmp/demo`.
 | Batch | `Batch { inputs, targets }`, with one example after another. `:classes(…)` targets train by softmax cross-entropy, and `:values(…)` by mean squared error. |
 | Optimizer | `Optimizer.sgd(learning_rate, momentum)` or `Optimizer.adam(learning_rate, beta1, beta2, epsilon)`. An epsilon below 1e-15 is refused. |
 | Scaling | `Scaling(start, floor, ceiling, growth_interval)`. The last three default to 1, 2^24 and 2000. A scale is a power of two from 2^-48 to 2^125. |
-| RunLog | `events`, `batch_count`, `scaling`, `scale_at(batch)` and `first_difference(other)`. It reads and writes as JSON. |
+| RunLog | `events`, `batch_count`, the `scaling` that the run started with, any `lowerings` of its floor, `scale_at(batch)` and `first_difference(other)`. It reads and writes as JSON. |
 | Trainer | `Trainer(network, optimizer, scaling)`, to see each `step(batch)`'s loss, or to `train(source)` in stages and keep the progress if a batch is refused. `into_network()` ends it without copying the weights. |
 
 To look at a step's gradients, call `trainer.begin_step(batch)`. The compiler refuses a program that
@@ -53,16 +53,17 @@ for 8 million weights, and `step` and `train` don't need to.
 
 A step that overflows at the floor is skipped too. After 100 of those in a row the trainer is stalled,
 and `train` and `Trainer.train` fail with `:stalled(batch, network, log)`, which holds the last step's
-number, the weights and the whole log. Lower the floor or the learning rate, or normalize the data.
-Calling `Trainer.train` again tries the next batch, and an applied step ends the stall. `step` and
-`finish_step` never fail for one, so ask `trainer.is_stalled()`.
+number, the weights and the whole log. [Lower the floor](#lowering-the-floor) or the learning rate, or
+normalize the data. Calling `Trainer.train` again tries the next batch, and an applied step ends the
+stall. `step` and `finish_step` never fail for one, so ask `trainer.is_stalled()`.
 
 However large the batch, adding up a gradient is off by at most 0.2% of the sum of its terms' sizes.
 But each example's share of the mean is stored as a half float too, so a larger batch needs a larger
 scale to keep those from vanishing.
 
 To replay a run, call `train` again with the same starting network, batches and optimizer, and the
-log's `scaling`. The weights and the log come out the same to the last bit.
+log's `scaling`. The weights and the log come out the same to the last bit. If the log has
+`lowerings`, [make those again too](#lowering-the-floor).
 
 ## Checkpoints
 A run with checkpoints goes on from where it was whenever you start the same program again:
@@ -81,8 +82,9 @@ files.read` if you only open checkpoints. A program that uses no checkpoint need
 If nothing is at the path, the run starts afresh and saves at once. It saves again whenever its count
 of batches reaches a multiple of the interval, and when it ends, unless it has diverged. It refuses a
 checkpoint that has another input shape, or other layers, starting weights, optimizer settings or
-scaling settings. **It can't check the batches.** To end as the unbroken run would, your source has to
-give the same batch for the same number after a restart, whichever number it's asked for first.
+scaling settings, though [its floor may be lower](#lowering-the-floor) than the checkpoint's. **It can't
+check the batches.** To end as the unbroken run would, your source has to give the same batch for the
+same number after a restart, whichever number it's asked for first.
 
 It fails as `train` does, or with a `CheckpointError`:
 
@@ -103,6 +105,43 @@ You can also save and open checkpoints yourself:
 
 A checksum tells damage, but it's no defense against someone who forges a plausible checkpoint. The
 format is at the top of src/checkpoint_format.stet.
+
+## Lowering the floor
+If your scale sinks to the floor, you can lower that to any power of two down to 2^-48, and keep the
+weights, the moments and the log. The scale stays where it is until the next overflow. A lower floor
+also ends a stall.
+
+**With checkpoints,** start your program again with a lower floor and nothing else changed, as in
+`Scaling(1024.0, floor: 0.25)` for `Scaling(1024.0)`. The run lowers its checkpoint's floor, saves it
+and goes on. Keep the new floor in your program, since a higher one is now `:another_run(:scaling)`.
+
+**With a trainer,** call `lower_floor` at any time, even while a step is pending:
+
+```stet
+trainer.train(source) catch :stalled(_, _, _) {
+  trainer.lower_floor(trainer.floor().value() / 16.0)
+  trainer.train(source)
+}
+```
+
+It fails with `:higher`, or with `:bad_floor` for a number that no floor may be, and then changes
+nothing. Nor does the floor that it already has. Plain `train` keeps no moments once it has failed, so
+use one of these two for a run that you may want to go on with.
+
+To replay such a run, lower the floor at the same batches:
+
+```stet
+var replay = Trainer(network, optimizer, log.scaling)
+for lowering in log.lowerings {
+  while replay.log.batch_count < lowering.batch { _ = replay.step(batches[replay.log.batch_count]) }
+  replay.lower_floor(lowering.floor.value())
+}
+
+replay.train(number => batches.get(number))
+```
+
+A copy of this package from before floors could be lowered refuses such a run's checkpoint as
+`:unknown_version(2)`. It still opens any other.
 
 ## Memory and speed
 A weight takes 4 bytes and its gradient 2. Momentum adds 4 and Adam adds 8. A step also holds the
@@ -140,16 +179,23 @@ new trainer takes a checksum of its weights, in about 2 ms for 8 million.
 - Dividing a stored gradient by the scale rounds nothing. For this, and for which bit patterns are an
   overflow, proved.stet has the compiler try every half float at every scale.
 - A trainer's log has an event for each skipped step and each change of scale, and for nothing else.
-  Every log keeps the scale's rules, and `scale_at` gives the scale that its events had reached.
+  Every log keeps the scale's rules, under the floor that each batch had, and `scale_at` gives the
+  scale that its events had reached.
+
+**The floor**
+- `lower_floor` succeeds exactly for a power of two from 2^-48 up to the trainer's floor, and otherwise
+  gives the right one of its two reasons. A refusal, or the same floor, changes nothing at all.
+- A lower one changes only the floor, adds that to the log's `lowerings`, and leaves no stall.
+- No step changes the floor. Each floor in a log is below the one before, and the last is the trainer's.
 
 **A run**
 - `train` asks its source for each number in turn, and takes one step for each batch. Nothing else
   changes its trainer, and it returns that trainer's weights and log.
 - It only succeeds once the source has run out. It fails exactly if the source fails, a batch is
   refused, a weight is no longer finite or the trainer is stalled.
-- A trainer is stalled exactly when its last 100 steps all ran at the floor and were skipped. After a
-  step that leaves it so, the source is asked for nothing more. If nothing else is wrong, the failure
-  is `:stalled`, with that trainer's weights, its log and its last step's number.
+- A trainer is stalled exactly when its last 100 steps all ran at the floor that it has now, and were
+  skipped. After a step that leaves it so, the source is asked for nothing more. If nothing else is
+  wrong, the failure is `:stalled`, with that trainer's weights, its log and its last step's number.
 - These are proved for the sources in this project, and suppose that a source takes no training steps
   of its own.
 
@@ -157,9 +203,10 @@ new trainer takes a checksum of its weights, in about 2 ms for 8 million.
 - A trainer with a weight that isn't finite is never written. Any other is only written through Stet's
   `save_with`, and a save succeeds exactly if that does. That it's all or nothing is only tested.
 - An opened trainer or network has finite weights. An opened trainer's moments fit its weights, and
-  its scale and counts agree with its log, so all that's proved above holds for it too.
+  its scale, floor and counts agree with its log, so all that's proved above holds for it too.
 - A run only writes to its path if it found nothing there, or has resumed from what was there. It only
-  resumes a checkpoint that has its input shape, layers, settings and checksum of starting weights.
+  resumes a checkpoint that has its input shape, layers, settings and checksum of starting weights,
+  apart from a floor that may be higher. It then takes the run's floor, and changes in no other way.
 - A run only starts training, or goes on after a save, with the trainer that it last saved or resumed.
   So it does no training after a refusal or a failed save. However the training ends, it tries to
   save, and if that fails, the run fails as diverged or not saved.
@@ -203,4 +250,6 @@ new trainer takes a checksum of its weights, in about 2 ms for 8 million.
   sizes that a file only claims to have.
 - That a resumed run ends as the unbroken one does, through kills, power cuts and a failing disk, and
   on other cores. That it saves at each multiple of its interval, and otherwise fails as `train` does.
+- That a run does accept a checkpoint with a higher floor, and that a pending step can be finished
+  after the floor is lowered. That checkpoints and logs from before floors could be lowered still open.
 - That a program with no checkpoint needs no access to files, which slow/grants.sh checks.

@@ -313,6 +313,17 @@ test "a lower floor ends a stall, and skips at the old one don't count toward th
   expect trainer.network.weights == [24_992.0, 1.25]
 }
 
+test "the README's way out of a stall works" {
+  var trainer = usual_trainer()
+  batches = List.filled(105, big_batch())
+  trainer.train(n => batches.get(n)) catch :stalled(_, _, _) {
+    trainer.lower_floor(trainer.floor().value() / 16.0)
+    trainer.train(n => batches.get(n))
+  }
+
+  expect trainer.network.weights == [24_992.0, 1.25] and trainer.floor().exponent == -4
+}
+
 type FloorExponent = Int where -6 <= it <= 3
 type Move = small | big | huge | floor(FloorExponent)
 type Moves = List<Move> where it.size <= 40
