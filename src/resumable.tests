@@ -339,7 +339,7 @@ test "so it does if the power fails at any point, again and again" with Progress
 }
 
 fn lowered_run() -> Trainer {
-  Plan { ..with_floor(0.25), interval: 2 }.run(n => big_batches(n, 6))
+  Plan { ..with_floor(0.25), interval: 4 }.run(n => big_batches(n, 6))
 }
 
 test "whatever fails as a run lowers its floor, it ends as the unbroken one" {
