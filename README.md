@@ -180,38 +180,43 @@ new trainer takes a checksum of its weights, in about 2 ms for 8 million.
   overflow, proved.stet has the compiler try every half float at every scale.
 - A trainer's log has an event for each skipped step and each change of scale, and for nothing else.
   Every log keeps the scale's rules, under the floor that each batch had, and `scale_at` gives the
-  scale that its events had reached.
+  scale that the log shows for a batch.
 
 **The floor**
 - `lower_floor` succeeds exactly for a power of two from 2^-48 up to the trainer's floor, and otherwise
   gives the right one of its two reasons. A refusal, or the same floor, changes nothing at all.
-- A lower one changes only the floor, adds that to the log's `lowerings`, and leaves no stall.
+- Lowering the floor changes only the floor and the log's `lowerings`, and ends any stall.
 - No step changes the floor. Each floor in a log is below the one before, and the last is the trainer's.
 
-**A run**
-- `train` asks its source for each number in turn, and takes one step for each batch. Nothing else
-  changes its trainer, and it returns that trainer's weights and log.
+**A run by `train` or `Trainer.train`**
+- It takes one step for each batch that it gets. Nothing else changes its trainer, and `train` returns
+  that trainer's weights and log. That your source is given each batch's number is only tested.
 - It only succeeds once the source has run out. It fails exactly if the source fails, a batch is
   refused, a weight is no longer finite or the trainer is stalled.
 - A trainer is stalled exactly when its last 100 steps all ran at the floor that it has now, and were
   skipped. After a step that leaves it so, the source is asked for nothing more. If nothing else is
   wrong, the failure is `:stalled`, with that trainer's weights, its log and its last step's number.
-- These are proved for the sources in this project, and suppose that a source takes no training steps
-  of its own.
 
-**Checkpoints**
-- A trainer with a weight that isn't finite is never written. Any other is only written through Stet's
-  `save_with`, and a save succeeds exactly if that does. That it's all or nothing is only tested.
+**Saving and opening**
+- A trainer with a weight that isn't finite is never written. A save only succeeds if Stet reports
+  that the file was saved. That it's all or nothing is only tested.
 - An opened trainer or network has finite weights. An opened trainer's moments fit its weights, and
   its scale, floor and counts agree with its log, so all that's proved above holds for it too.
-- A run only writes to its path if it found nothing there, or has resumed from what was there. It only
-  resumes a checkpoint that has its input shape, layers, settings and checksum of starting weights,
-  apart from a floor that may be higher. It then takes the run's floor, and changes in no other way.
-- A run only starts training, or goes on after a save, with the trainer that it last saved or resumed.
-  So it does no training after a refusal or a failed save. However the training ends, it tries to
-  save, and if that fails, the run fails as diverged or not saved.
+
+**A run with checkpoints**
+- It only writes once it has looked for a checkpoint, and has found none or resumed one. That it looks
+  at the path that it writes to is only tested.
+- It only resumes a checkpoint with the same input shape, layers, settings and checksum of starting
+  weights, except that the run's floor may be lower. It then lowers the floor and changes nothing else.
+- It does no training after a refusal or a failed save, and always goes on with the trainer that it
+  last saved or resumed.
+- However the training ends, it tries to save. If that fails, the run fails as diverged or not saved.
 - If it succeeds, it isn't stalled, and it returns the weights and the log that it last saved.
-- These suppose that the source saves no checkpoints and takes no training steps of its own.
+- It's only tested that a save holds all the steps so far, that the source is given the right numbers,
+  and that the run doesn't succeed before the source has run out.
+
+The rules of both kinds of run are proved with the batch sources in this project. They suppose that
+yours takes no training steps and saves no checkpoints of its own.
 
 **No panic in the middle of a run**
 - With a network and a batch that were accepted, no index is out of range, no size overflows and
@@ -219,8 +224,8 @@ new trainer takes a checksum of its weights, in about 2 ms for 8 million.
 - Nor can any bytes make this package's own code panic as it opens a checkpoint. Stet's `bytes`
   module reads the header, and that part is only tested here.
 - That leaves out running out of memory, and the counts of steps, which overflow after 2^63 batches.
-  `stet add` lists those three counts, and one in the backward pass that a claim rules out. The loop
-  that it lists is `train`'s, which runs for as long as the source gives batches.
+- `stet add` warns of four unproved guards. Three are those counts, and the fourth is proved never to
+  fail. It also warns of a loop, which is `train`'s, and runs for as long as the source gives batches.
 
 ## What's checked at run time
 - A log that's read from JSON is refused unless it keeps the scale's rules.
@@ -250,6 +255,6 @@ new trainer takes a checksum of its weights, in about 2 ms for 8 million.
   sizes that a file only claims to have.
 - That a resumed run ends as the unbroken one does, through kills, power cuts and a failing disk, and
   on other cores. That it saves at each multiple of its interval, and otherwise fails as `train` does.
-- That a run does accept a checkpoint with a higher floor, and that a pending step can be finished
-  after the floor is lowered. That checkpoints and logs from before floors could be lowered still open.
+- That a run isn't refused for having a lower floor than its checkpoint, and that a pending step can be
+  finished after a lowering. That checkpoints and logs from before floors could be lowered still open.
 - That a program with no checkpoint needs no access to files, which slow/grants.sh checks.
