@@ -57,3 +57,66 @@ These follow the written rules, but could hurt a user.
   source the wrong number. A run with checkpoints ended at its first interval, saved a stale trainer
   after a failure, and looked for its checkpoint under another name. The committed code does none of
   these, so they only bear on what README.md calls proved.
+
+## 2027-01-07, a second look, at 0965062
+I found two small bugs, both in going on after a stall. The first question for the owner matters more
+than either. The code hasn't changed since the review above, so its two bugs are still open.
+
+The line is one dense unit with one input, whose weight and bias start at 0. Each batch below is one
+example, written as (input, target value).
+
+### Bugs
+**1. A run that went on after a stall can't be replayed as README.md says.**
+- Input: the line, with SGD at 0.125 and `Scaling(1.0)`, on 2 batches of (1, 1), 100 of (20,000, 5) and
+  10 of (1, 1). `Trainer.train` stalls at batch 101, and a second call succeeds, as README.md says it
+  may. So does restarting a run with checkpoints. The log has no `lowerings`. To replay it, call `train`
+  with the same network, batches and optimizer, and the log's `scaling`.
+- Right: both weights at 0.49987793, and a log of 112 batches. README.md says that they "come out the
+  same to the last bit", and its only exception is a log with `lowerings`.
+- The replay failed as stalled at batch 101, with both weights at 0.375 and a log of 102 batches.
+
+**2. Calling `Trainer.train` again through a long stall takes quadratic time.**
+- Input: that trainer on 300,000 batches of (20,000, 5), as a stuck sensor might give. The caller
+  catches each `:stalled` and calls `train` again, until the source runs out.
+- Right: about 4 s, which is what `step` takes for the same batches and the same log.
+- It took 114 s, in a program from `stet build`. 40,000 batches took 1.8 s and 80,000 took 8.4 s, so it
+  only matters in a very long stall.
+
+### For the owner to decide
+These follow the written rules, but could hurt a user.
+- **A run that blows up replaces its last good checkpoint.** Rule 12 says that a diverged run never
+  does, but that only means an infinite weight, and a blow-up stalls long before that. With momentum SGD
+  on a small ReLU network, each of six learning rates from 1 to 1e36 ended as `:stalled`, and was saved.
+  - Take the line, SGD at 0.125, `Scaling(1024.0)` and an interval of 1,000. After 1,000 batches of
+    (1, 1), the checkpoint holds 0.5 and 0.5. Batches of (10, 1) then stall it at batch 1112, and that
+    save, which no interval called for, leaves -6354 and -635. The good weights are gone.
+  - The stall's advice doesn't bring them back. With the data mended, the run succeeded with -2859 and
+    2860. In a like run, a lower learning rate was refused as another run's, and a floor of 2^-48 saved
+    a weight of 1.9e18.
+  - Should a stall keep the checkpoint before it, or should rule 12 and README.md warn of this?
+- **A run that's stopped by a deadline can't save, on a healthy disk.** I put `train_with_checkpoints`
+  inside `tasks.within(2s, …)`, with an interval of 1,000 and a source that waits 10 ms for each batch
+  and returns none once it's interrupted. It took 194 steps and failed as `:not_saved` ("it was
+  stopped"), and the checkpoint still had 0 batches. A job whose time limit is shorter than its interval
+  would never get further. Should the last save outlast a deadline?
+- **Subnormal inputs are slow,** and a filter's fading tail can give them. With every input near 1e-39,
+  a small convolutional network predicted about 30 times slower, and trained 8 times slower.
+
+### What I tried
+- A large stride is slow too, which may be the first review's bug 1 again. After
+  `conv1d(4, 3, :relu)` on 16,000 samples, `conv1d(4, 3, :relu, stride: 4000)` and a dense layer took
+  3.3 s for 100 steps at a batch of 1, against 0.3 s at a stride of 160 and 0.6 s at 1.
+
+The rest held:
+- The package as another project's dependency, through `stet run`, `build`, `test` and `prove`. Sources
+  that read files, and one that trains and checkpoints another network.
+- One checkpoint passed between this code and 7d57f0e, from before floors could be lowered, and back.
+  It ended as the unbroken run did. Both give the benchmark's three checksums, at about the same speed.
+- SIGINT, SIGTERM and SIGHUP in a run. Real errors from `stat`, `fsync` and `rename`, injected by strace.
+  A limit on the file's size, a hard link, a changed mode, and names with folders in them.
+- 29,000 headers with a huge number or size forged in, and their checksums mended. All were refused.
+- Four runs as tasks of one process, and a run inside a task whose deadline had passed.
+- A million steps that each log an event, 10,000 layers, and a signal laid along the height, which gave
+  the same weights as along the width.
+- Peak memory with 100 MB batches, with 200 MB of activations, and with a save or a lowering while a step
+  is pending.
