@@ -1,9 +1,7 @@
 # Notes
 
 ## Open questions
-- Should lowering the floor end a stall at once? It does, since the last 100 steps no longer ran at
-  the trainer's floor, and the advice to lower it has been followed. So a stalled run that's given a
-  lower floor and no more batches succeeds. The other choice is to stay stalled until the next step.
+None.
 
 ## Rules that must always hold
 1. A step in which any gradient overflowed never reaches my weights, and every other step does.
@@ -57,6 +55,8 @@
   takes the steps itself can ask `has_diverged()`.
 - The skip that lowers the scale to the floor doesn't count toward a stall. A refused batch neither
   counts nor breaks the row, and it makes no difference how the steps were taken.
+- Lowering the floor ends a stall at once, so a stalled trainer that's given a lower floor and no more
+  batches succeeds.
 - A stalled trainer whose source has no batch left fails again, with the last step's number. If the
   source fails, its batch is refused or a weight isn't finite, that's the reason, and not the stall.
 - An optimizer moment smaller than the least normal F32 (about 1e-38) is kept as zero.
