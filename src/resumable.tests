@@ -354,3 +354,69 @@ test "whatever fails as a run lowers its floor, it ends as the unbroken one" {
   unbroken.train(n => big_batches(n, 6))
   expect lowered_run() == unbroken and saved() == unbroken
 }
+
+// Each step on this one overshoots by more than the last, until its gradients overflow.
+fn steep() -> Batch { point(10.0, 1.0) }
+
+fn from_scale(start: F64, interval: Int) -> Plan {
+  Plan { ..plain_sgd(0.125, interval), scaling: Scaling(start) }
+}
+
+test "a run that blows up and stalls leaves its good checkpoint, and goes on from there" {
+  plan = from_scale(1024.0, interval: each(1000, 50))
+  for first in [0, 1000] {
+    var asked = List<Int>()
+    _ = plan.run(number => {
+      asked.push(number)
+      if number < 1000 { small() } else { steep() }
+    }) catch TrainingError.stalled(number, network, log) {
+      expect number == 1112 and network.weights == [-6354.0, -634.84375] and log.batch_count == 1113
+      expect saved().log.batch_count == 1000 and saved().network.weights == [0.5, 0.5]
+      expect asked[0] == first
+      continue
+    }
+
+    panic("the run succeeded")
+  }
+
+  mended = plan.run(n => if n < 1500 { small() } else { none })
+  expect mended.network.weights == [0.5, 0.5] and mended.log.events.is_empty()
+}
+
+fn five_big_ones(number: Int) -> Batch? {
+  if 8 <= number <= 12 { big() } else { small_batches(number) }
+}
+
+test "a save that's due after a skip at the floor waits for an applied step" {
+  (start, killed_at, expected) =
+    each((1.0, 13, 0), (1.0, 14, 14), (1.0, 19, 14), (1.0, 20, 20), (1024.0, 13, 10))
+  _ = from_scale(start, interval: 10).run(number => {
+    if number == killed_at { expect saved().log.batch_count == expected }
+    five_big_ones(number)
+  })
+}
+
+test "a run that ends in another way while that save waits still saves" {
+  ending = each(Ending.runs_out, :source_fails, :refused_batch)
+  plan = from_scale(1.0, interval: 10)
+  _ = plan.run(n => if n < 12 { five_big_ones(n) } else { ending.batch() }) catch _ {}
+  expect saved().log.batch_count == 12
+}
+
+test "a stall writes nothing, and a lower floor goes on from the checkpoint before it" {
+  plan = from_scale(1.0, interval: 7)
+  expect plan.run(n => big_batches(n, 60)) succeeds
+  expect saved().log.batch_count == 60
+
+  (file, changes) = (copy Fs.files["run"], Fs.changes_tried)
+  expect plan.run(_ => big()) fails :stalled(99, _, _)
+  expect Fs.files["run"] == file and Fs.changes_tried == changes
+
+  var asked = List<Int>()
+  ended = Plan { ..plan, scaling: Scaling(1.0, floor: 0.25) }.run(number => {
+    asked.push(number)
+    big_batches(number, 63)
+  })
+
+  expect asked[0] == 60 and ended.network.weights == [24_992.0, 1.25]
+}
