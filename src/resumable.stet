@@ -108,6 +108,11 @@ pub fn train<E>(
     fails TrainingError.diverged or fails CheckpointError.not_saved(_, _, _)
   } except [source]
 
+  // Weights whose steps are being skipped at the floor may have blown up. They only replace the
+  // checkpoint as the run ends, and never if it ends in a stall.
+  claim before train_until_due(_, _, _) { not has_saved_skip_at_floor() } except [source]
+  claim if fails TrainingError.stalled(_, _, _) { not has_saved_skip_at_floor() } except [source]
+
   claim if succeeds { is_in_checkpoint(result) } except [source]
   claim if succeeds { not result.log.ends_in_stall() and not result.has_diverged() }
 
@@ -132,6 +137,10 @@ spec fn is_in_checkpoint(trainer: Trainer) -> Bool {
   } else {
     last resume returned resumed and identical(resumed, trainer)
   }
+}
+
+spec fn has_saved_skip_at_floor() -> Bool {
+  any checkpoint.save(saved, _, _) returned _ { saved.log.ends_in_skip_at_floor() }
 }
 
 // Returns the trainer of the checkpoint, or else a new one. It saves one that's new, or whose floor

@@ -420,3 +420,46 @@ test "a stall writes nothing, and a lower floor goes on from the checkpoint befo
 
   expect asked[0] == 60 and ended.network.weights == [24_992.0, 1.25]
 }
+
+// One start of a program. From wherever it resumes, it gets some stretches of batches and then
+// ends.
+data Session { stretches: Stretches, interval: Interval, ending: Ending }
+data Stretch { count: Count, overflows: Bool }
+
+type Count = Int where 1 <= it <= 12
+type Interval = Int where 1 <= it <= 9
+type Stretches = List<Stretch> where it.size <= 4
+type Sessions = List<Session> where it.size <= 3
+
+test "at every batch and every ending, the checkpoint is the one that the rules call for" (
+  sessions: Sessions,
+) {
+  // At a learning rate of 0, the small batch is always applied, and the big one never is.
+  scaling = Scaling(each(1.0, 4.0), ceiling: 4.0, growth_interval: 2)
+  var expected = Trainer(line(), Optimizer.sgd(0.0), scaling)
+  for session in sessions {
+    batches = session.stretches.flat_map(stretch => {
+      List.filled(stretch.count, if stretch.overflows { big() } else { small() })
+    })
+
+    var by_hand = copy expected, is_waiting = false, asked = 0
+    _ = Plan { ..plain_sgd(0.0, session.interval), scaling }.run(number => {
+      expect saved() == expected and number == by_hand.log.batch_count
+
+      next = batches.get(asked) else (try session.ending.batch())
+      asked += 1
+      was_at_floor = by_hand.scaler.scale == scaling.floor
+      report = by_hand.step(next) catch _ { return next }
+      if by_hand.log.batch_count % session.interval == 0 { is_waiting = true }
+      if is_waiting and not (report.was_skipped and was_at_floor) {
+        (expected, is_waiting) = (by_hand, false)
+      }
+
+      next
+    }) catch _ {}
+
+    expect by_hand.is_stalled() == (session.ending is :goes_on)
+    if not by_hand.is_stalled() { expected = by_hand }
+    expect saved() == expected
+  }
+}

@@ -195,6 +195,9 @@ internal fn RunLog.is_stalled(self) -> Bool {
 // The last 100 steps all ran at the floor that the run has now, and were all skipped.
 pub spec fn RunLog.ends_in_stall(self) -> Bool { @skipped_at_floor_since(@batch_count - 100) }
 
+// The last step ran at the floor that the run has now, and was skipped.
+pub spec fn RunLog.ends_in_skip_at_floor(self) -> Bool { @skipped_at_floor_since(@batch_count - 1) }
+
 spec fn RunLog.skipped_at_floor_since(self, first: Int) -> Bool {
   every batch in first..@batch_count {
     any event in @events {
