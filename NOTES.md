@@ -22,7 +22,8 @@ None.
     sizes, and never hides an overflow.
 11. However often a run is stopped and resumed, its weights and log are those of the unbroken run, to
     the last bit. If its floor was lowered, that's the run whose floor was lowered at the same batch.
-12. A crash, a failed save or a diverged run never costs me my last good checkpoint.
+12. A crash, a failed save or a weight that isn't finite never costs me my last checkpoint. Once a run's
+    steps are being skipped at the floor, neither does its interval or its stall.
 13. An opened trainer keeps every rule that any other does.
 14. Lowering the floor costs me nothing that the run has learned.
 15. A floor never rises, and a refused one changes nothing, in the trainer or on the disk.
@@ -86,6 +87,8 @@ None.
 - A checkpoint that's damaged is refused as that, even if it's also another run's.
 - A run that lowers its checkpoint's floor saves at once, before it asks for a batch. So the old floor
   is refused from then on, even if the run is killed.
-- A run saves when it ends even if it took no step since its last save. A run that has diverged fails
-  as diverged there, even if its source failed or its batch was refused.
+- Unless it stalls, a run saves when it ends, even if it took no step since its last save or its last
+  step was skipped at the floor. A run that has diverged fails as diverged there, even if its source
+  failed or its batch was refused.
+- If a source fails with another trainer's stall, that's the source's failure, so the run saves.
 - Nothing keeps two runs from using one checkpoint at once. Each save is whole, and the last one wins.

@@ -80,11 +80,17 @@ is given files. Put `may use files` below the package's line in your package.ste
 files.read` if you only open checkpoints. A program that uses no checkpoint needs neither.
 
 If nothing is at the path, the run starts afresh and saves at once. It saves again whenever its count
-of batches reaches a multiple of the interval, and when it ends, unless it has diverged. It refuses a
-checkpoint that has another input shape, or other layers, starting weights, optimizer settings or
-scaling settings, though [its floor may be lower](#lowering-the-floor) than the checkpoint's. **It can't
-check the batches.** To end as the unbroken run would, your source has to give the same batch for the
-same number after a restart, whichever number it's asked for first.
+of batches reaches a multiple of the interval, and when it ends, unless it has diverged or stalled. It
+refuses a checkpoint that has another input shape, or other layers, starting weights, optimizer settings
+or scaling settings, though [its floor may be lower](#lowering-the-floor) than the checkpoint's. **It
+can't check the batches.** To end as the unbroken run would, your source has to give the same batch for
+the same number after a restart, whichever number it's asked for first.
+
+A save that the interval calls for after a step that was skipped at the floor waits until a step is
+applied, and later ones fall on the interval's multiples again. So a run that stalls leaves the
+checkpoint from before those skips. A restart takes the later batches again, and stalls again unless
+you've mended them or lowered the floor. **The package can't tell good weights from bad.** A blow-up that
+doesn't stall, or that's saved before it reaches the floor, still replaces the checkpoint.
 
 It fails as `train` does, or with a `CheckpointError`:
 
@@ -99,7 +105,7 @@ You can also save and open checkpoints yourself:
 
 | Call | What it does |
 |-|-|
-| `save(trainer, folder, name)` | Saves all of a trainer but a pending step. It fails with `:diverged` or `:not_written(reason)`. If it fails or is killed, the path holds what it held before or the whole new checkpoint. |
+| `save(trainer, folder, name)` | Saves all of a trainer, even a stalled one, but not a pending step. It fails with `:diverged` or `:not_written(reason)`. If it fails or is killed, the path holds what it held before or the whole new checkpoint. |
 | `open_trainer(folder, name)` | Returns that trainer. The folder is a `grants.readable(…)`. It fails with `:missing`, `:unreadable(reason)`, `:damaged` or `:unknown_version(version)`. |
 | `open_network(folder, name)` | Returns just its network, without the memory for the moments. It refuses the same checkpoints. |
 
@@ -210,7 +216,10 @@ new trainer takes a checksum of its weights, in about 2 ms for 8 million.
   weights, except that the run's floor may be lower. It then lowers the floor and changes nothing else.
 - It does no training after a refusal or a failed save, and always goes on with the trainer that it
   last saved or resumed.
-- However the training ends, it tries to save. If that fails, the run fails as diverged or not saved.
+- Unless it fails as stalled, it tries to save however the training ends. If a save fails, the run
+  fails as diverged or not saved.
+- A run that fails as stalled has saved no trainer whose last step was skipped at the floor. Any other
+  run does no more training once it has saved one.
 - If it succeeds, it isn't stalled, and it returns the weights and the log that it last saved.
 - It's only tested that a save holds all the steps so far, that the source is given the right numbers,
   and that the run doesn't succeed before the source has run out.
@@ -254,7 +263,8 @@ yours takes no training steps and saves no checkpoints of its own.
   one is refused if it's cut short, lengthened or changed, and that opening sets no memory aside for
   sizes that a file only claims to have.
 - That a resumed run ends as the unbroken one does, through kills, power cuts and a failing disk, and
-  on other cores. That it saves at each multiple of its interval, and otherwise fails as `train` does.
+  on other cores. That it saves at each multiple of its interval, or at the applied step that such a
+  save waited for, and otherwise fails as `train` does.
 - That a run isn't refused for having a lower floor than its checkpoint, and that a pending step can be
   finished after a lowering. That checkpoints and logs from before floors could be lowered still open.
 - That a program with no checkpoint needs no access to files, which slow/grants.sh checks.

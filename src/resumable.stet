@@ -101,9 +101,12 @@ pub fn train<E>(
     not checkpoint.save failed _ and is_in_checkpoint(trainer)
   } except [source]
 
-  // However the training ends, it's saved, and a failure of that is the run's.
+  // Unless the training ends in a stall, it's saved, and a failure of that is the run's.
   claim after train_until_due(_, _, _) returned _ { checkpoint.save called } except [source]
-  claim after train_until_due(_, _, _) failed _ { checkpoint.save called } except [source]
+  claim after train_until_due(_, _, _) failed _ {
+    checkpoint.save called or fails TrainingError.stalled(_, _, _)
+  } except [source]
+
   claim if checkpoint.save failed _ {
     fails TrainingError.diverged or fails CheckpointError.not_saved(_, _, _)
   } except [source]
@@ -121,7 +124,7 @@ pub fn train<E>(
   var trainer = start(network, optimizer, scaling, folder, name)
   loop {
     has_ended = train_until_due(edit trainer, source, interval) catch failure {
-      save(trainer, folder, name)
+      if failure is not TrainingError.stalled(_, _, _) { save(trainer, folder, name) }
       fail failure
     }
 
@@ -204,8 +207,8 @@ fn resume(setup: Setup, folder: Readable, name: Str) -> Trainer fails Checkpoint
   Trainer.restore(header, weights, moments) else fail :refused(:damaged)
 }
 
-// Trains until a step makes the count of batches a multiple of the interval. Returns true if the
-// source ran out first.
+// Trains until the count of batches has reached a multiple of the interval, and the last step
+// wasn't skipped at the floor. Returns true if the source ran out first.
 fn train_until_due<E>(
   edit trainer: Trainer,
   source: fn(Int) -> Batch? fails E,
@@ -214,17 +217,23 @@ fn train_until_due<E>(
   proved require interval >= 1
 
   claim if succeeds { not trainer.log.ends_in_stall() }
+  claim if succeeds and not result { not trainer.log.ends_in_skip_at_floor() }
 
-  first = trainer.log.batch_count
-  trainer.train(number => if is_due(number, first, interval) { none } else { source(number) })
-  not is_due(trainer.log.batch_count, first, interval)
+  saved = trainer.log.batch_count
+  loop {
+    first = trainer.log.batch_count
+    trainer.train(n => if should_pause(n, first, saved, interval) { none } else { source(n) })
+    if not should_pause(trainer.log.batch_count, first, saved, interval) { return true }
+    if not trainer.log.has_just_skipped_at_floor(1) { return false }
+  }
 }
 
-// `saved` is how many batches the last checkpoint has.
-fn is_due(batch_count: Int, saved: Int, interval: Int) -> Bool {
+// Once the interval calls for a save, the training pauses after every step. `first` is how many
+// batches it had at the last pause, and `saved` is how many the checkpoint has.
+fn should_pause(batch_count: Int, first: Int, saved: Int, interval: Int) -> Bool {
   proved require interval >= 1
 
-  batch_count > saved and batch_count % interval == 0
+  batch_count > first and batch_count / interval > saved / interval
 }
 
 fn save(trainer: Trainer, folder: Writable, name: Str) fails CheckpointError | TrainingError {

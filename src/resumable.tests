@@ -94,16 +94,20 @@ test "a run goes on from a checkpoint that was saved by hand" {
   expect usual().run(n => if n < 2 { never_asked(n) } else { small_batches(n) }) == trained_line(25)
 }
 
-test "a row of skips counts across restarts, and a stalled run tries its next batch" {
+test "a row of skips counts across restarts, and a saved stall is resumed at its next batch" {
   plan = plain_sgd(0.25, interval: each(7, 1, 100))
   expect plan.run(n => if n < 60 { big() } else { none }) succeeds
   expect plan.run(_ => big()) fails :stalled(99, _, _)
+
+  var by_hand = saved()
+  expect by_hand.train(_ => big()) fails :stalled(99, _, _)
+  checkpoint.save(by_hand, grants.fake_folder(), "run")
   expect saved().is_stalled() and saved().log.batch_count == 100
   expect plan.run(_ => big()) fails :stalled(100, _, _)
-  expect plan.run(_ => none) fails :stalled(100, _, _)
+  expect plan.run(_ => none) fails :stalled(99, _, _)
 
-  ended = plan.run(n => if n == 101 { small() } else { none })
-  expect ended.network.weights == [0.5, 0.5] and ended.log.batch_count == 102
+  ended = plan.run(n => if n == 100 { small() } else { none })
+  expect ended.network.weights == [0.5, 0.5] and ended.log.batch_count == 101
 }
 
 test "a run that diverges stops at that save, and keeps its last good checkpoint" {
@@ -134,15 +138,17 @@ test "diverging between saves outranks any other ending" {
 }
 
 test "so does a save that can't be written, which gives back the weights and the log" {
-  (plan, ending) = (plain_sgd(0.25, interval: each(5, 1000)), each(Ending.all))
+  (ending, interval) =
+    each((each(Ending.runs_out, :source_fails, :refused_batch), each(5, 1000)), (Ending.goes_on, 5))
+
   var last_asked = -1
-  _ = plan.run(number => {
+  _ = plain_sgd(0.25, interval).run(number => {
     last_asked = number
     if number == 1 { Fs.free_bytes = 0 }
-    if number < 3 { small() } else { ending.batch() }
+    if number < 3 or number == 6 { small() } else { ending.batch() }
   }) catch CheckpointError.not_saved(reason, network, log) {
-    // A run that goes on stops when its save is due, or else stalls.
-    batch_count = if ending is :goes_on { min(plan.interval, 103) } else { 3 }
+    // A run that goes on stops at the applied step that its save was waiting for.
+    batch_count = if ending is :goes_on { 7 } else { 3 }
     expect log.batch_count == batch_count and last_asked == max(batch_count - 1, 3)
     expect reason.reason == :full and network.weights == [0.5, 0.5]
     expect saved().log.batch_count == 0
@@ -150,6 +156,25 @@ test "so does a save that can't be written, which gives back the weights and the
   }
 
   panic("the run succeeded")
+}
+
+test "a run that stalls tries no save, so a full disk doesn't hide the stall" {
+  expect plain_sgd(0.25, interval: each(5, 1000)).run(number => {
+    if number == 1 { Fs.free_bytes = 0 }
+    if number < 3 { small() } else { big() }
+  }) fails :stalled(102, _, _)
+
+  expect saved().log.batch_count == 0
+}
+
+test "another trainer's stall in the source is the source's failure, so the run saves" {
+  var other = trained_line(0)
+  _ = usual().run(number => {
+    if number == 17 { other.train(_ => big()) }
+    small()
+  }) catch _ {}
+
+  expect other.is_stalled() and saved() == trained_line(17)
 }
 
 test "a run in a folder that doesn't exist gives back its starting weights and an empty log" {
@@ -235,16 +260,18 @@ test "a lower floor excuses no other difference" {
 }
 
 test "a stalled run goes on with a lower floor, which it saves before it asks for a batch" {
-  expect usual().run(_ => big()) fails :stalled(101, _, _)
+  var by_hand = trained_line(0)
+  expect by_hand.train(_ => big()) fails :stalled(101, _, _)
+  checkpoint.save(by_hand, grants.fake_folder(), "run")
   expect with_floor(0.5).run(_ => big()) fails :stalled(202, _, _)
 
   ended = with_floor(0.25).run(number => {
-    expect number >= 203 and saved().floor().value() == 0.25
-    big_batches(number, 205)
+    expect number >= 102 and saved().floor().value() == 0.25
+    big_batches(number, 105)
   })
 
   expect ended.network.weights == [24_992.0, 1.25] and saved() == ended
-  expect ended.log.lowerings.map(lowering => lowering.batch) == [102, 203]
+  expect ended.log.lowerings.map(lowering => lowering.batch) == [102, 102]
 }
 
 test "a lower floor that can't be saved stops the run, and leaves the checkpoint" {

@@ -165,11 +165,18 @@ pub spec fn RunLog.follows(
       == if was_skipped or before != after { earlier.events + [event] } else { earlier.events }
 }
 
-// Every skipped step is an event, so only the last events need looking at.
 internal fn RunLog.is_stalled(self) -> Bool {
   claim result == @ends_in_stall()
 
-  for done in 0..stall_length {
+  @has_just_skipped_at_floor(stall_length)
+}
+
+// Whether this many of the last steps were all skipped at the floor. Every skipped step is an
+// event, so only the last events need looking at.
+internal fn RunLog.has_just_skipped_at_floor(self, steps: Size) -> Bool {
+  claim result == @skipped_at_floor_since(@batch_count - steps)
+
+  for done in 0..steps {
     invariant done <= @events.size and @skipped_at_floor_since(@batch_count - done)
 
     (at, batch) = (@events.size - 1 - done, @batch_count - 1 - done)

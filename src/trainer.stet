@@ -254,7 +254,11 @@ internal fn Trainer.lower_floor_to(edit self, floor: Scale) {
   proved require floor.exponent <= @floor().exponent
 
   claim @follows_lowering(old self, floor)
-  claim if floor == (old self).floor() { identical(self, old self) } else { not @is_stalled() }
+  claim if floor == (old self).floor() {
+    identical(self, old self)
+  } else {
+    not @is_stalled() and not @log.ends_in_skip_at_floor()
+  }
 
   if floor == @floor() { return }
 
