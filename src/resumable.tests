@@ -1,5 +1,6 @@
 import sim
 import system { FakeDisk }
+import tasks
 import ./layer { Layer, Shape }
 import ./samples { line, lowered_line, point, trained_line }
 
@@ -489,4 +490,36 @@ test "at every batch and every ending, the checkpoint is the one that the rules 
     if not by_hand.is_stalled() { expected = by_hand }
     expect saved() == expected
   }
+}
+
+type Interruption = deadline | cancel
+
+// Runs `work`, and interrupts it after `delay`.
+fn Interruption.after<R, E>(self, delay: Duration, work: fn() -> R fails E) -> R fails E {
+  match self {
+    :deadline => tasks.limit_waits(delay, work)
+    :cancel => tasks.cancel_when(work, () => { _ = tasks.sleep(delay) })
+  }
+}
+
+test "a run that's stopped by a deadline or a cancel saves every batch that it was given" {
+  (interruption, source_fails) = (each(Interruption.all), each(false, true))
+  var given = 0
+  has_succeeded = interruption.after(2s, () => {
+    _ = from_scale(1024.0, interval: 1000).run(_ => {
+      if tasks.sleep(10ms) is :woke {
+        given += 1
+        return small()
+      }
+
+      if source_fails { fail Unreadable {} }
+      none
+    }) catch Unreadable {
+      return false
+    }
+
+    true
+  })
+
+  expect has_succeeded == not source_fails and given >= 190 and saved().log.batch_count == given
 }
