@@ -523,3 +523,23 @@ test "a run that's stopped by a deadline or a cancel saves every batch that it w
 
   expect has_succeeded == not source_fails and given >= 190 and saved().log.batch_count == given
 }
+
+// Its source waits once, for 2 s, and goes on even if that's interrupted.
+data Job { waits_at: Count, count: Count, interval: Interval, ending: Ending }
+
+// Returns what the checkpoint held as each batch was asked for, and at the end.
+fn Job.checkpoints(self) -> List<Trainer> {
+  Fs.files.clear()
+  var held = List<Trainer>()
+  _ = Plan { ..usual(), interval: @interval }.run(number => {
+    if number == min(@waits_at, @count) { _ = tasks.sleep(2s) }
+    held.push(as_cleanup(saved))
+    if number < @count { small() } else { @ending.batch() }
+  }) catch _ {}
+
+  held + [as_cleanup(saved)]
+}
+
+test "wherever it's interrupted, a run makes every save that it would have made" (job: Job) {
+  expect each(Interruption.all).after(1s, () => job.checkpoints()) == job.checkpoints()
+}
