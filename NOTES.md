@@ -27,6 +27,7 @@ None.
 13. An opened trainer keeps every rule that any other does.
 14. Lowering the floor costs me nothing that the run has learned.
 15. A floor never rises, and a refused one changes nothing, in the trainer or on the disk.
+16. Neither a deadline nor a cancel stops a run's save, until 5 s after it.
 
 ## Other rules
 - The floor wins over halving. A step that overflows there is skipped and logged, the count of clean

@@ -92,6 +92,11 @@ checkpoint from before those skips. A restart takes the later batches again, and
 you've mended them or lowered the floor. **The package can't tell good weights from bad.** A blow-up that
 doesn't stall, or that's saved before it reaches the floor, still replaces the checkpoint.
 
+A deadline or a cancel doesn't stop a run's saves **until 5 s after it,** which is Stet's limit for a
+task's cleanup. That time also has to cover the step that's under way, and a save that runs out of it
+fails as `:not_saved`. Nor does either end the run, so have your source return none once its wait is
+interrupted or `tasks.is_canceled()`. To give a `save` by hand the same 5 s, call it inside `as_cleanup`.
+
 It fails as `train` does, or with a `CheckpointError`:
 
 | Failure | What it means |
@@ -265,6 +270,7 @@ yours takes no training steps and saves no checkpoints of its own.
 - That a resumed run ends as the unbroken one does, through kills, power cuts and a failing disk, and
   on other cores. That it saves at each multiple of its interval, or at the applied step that such a
   save waited for, and otherwise fails as `train` does.
+- That a run's saves outlast a deadline or a cancel, by up to 5 s.
 - That a run isn't refused for having a lower floor than its checkpoint, and that a pending step can be
   finished after a lowering. That checkpoints and logs from before floors could be lowered still open.
 - That a program with no checkpoint needs no access to files, which slow/grants.sh checks.

@@ -72,7 +72,7 @@ pub fn train<E>(
 // Like `train`, but it goes on from the checkpoint `name` in `folder` if there is one. It saves
 // that when it starts afresh, whenever its count of batches reaches a multiple of `interval`, and
 // when it ends, unless it has stalled. After a step that was skipped at the floor, the interval's
-// save waits for one that's applied.
+// save waits for one that's applied. Its saves can go on until 5 s after a deadline or a cancel.
 //
 // It refuses another run's checkpoint, but can't tell whether the batches are the same. If only its
 // floor differs, and is lower than the checkpoint's, it lowers that and saves.

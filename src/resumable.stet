@@ -123,6 +123,9 @@ pub fn train<E>(
 
   var trainer = start(network, optimizer, scaling, folder, name)
   loop {
+    invariant not checkpoint.save failed _ and not has_saved_skip_at_floor()
+    invariant after train_until_due(_, _, _) returned _ { checkpoint.save called }
+
     has_ended = train_until_due(edit trainer, source, interval) catch failure {
       if failure is not TrainingError.stalled(_, _, _) { save(trainer, folder, name) }
       fail failure
@@ -236,12 +239,13 @@ fn should_pause(batch_count: Int, first: Int, saved: Int, interval: Int) -> Bool
   batch_count > first and batch_count / interval > saved / interval
 }
 
+// A run that's stopped by a deadline or a cancel still has its work to save.
 fn save(trainer: Trainer, folder: Writable, name: Str) fails CheckpointError | TrainingError {
   claim if fails CheckpointError.not_saved(_, network, log) {
     identical(network, trainer.network) and log == trainer.log
   }
 
-  checkpoint.save(trainer, folder, name) catch failure {
+  as_cleanup(() => checkpoint.save(trainer, folder, name)) catch failure {
     match failure {
       :diverged => fail TrainingError.diverged
       :not_written(reason) => fail CheckpointError.not_saved(reason, trainer.network, trainer.log)

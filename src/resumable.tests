@@ -543,3 +543,25 @@ fn Job.checkpoints(self) -> List<Trainer> {
 test "wherever it's interrupted, a run makes every save that it would have made" (job: Job) {
   expect each(Interruption.all).after(1s, () => job.checkpoints()) == job.checkpoints()
 }
+
+test "a run can save until 5 s after it was interrupted, and no later" {
+  (interruption, overrun) = (each(Interruption.all), each(4900ms, 5100ms))
+  was_saved = interruption.after(1s, () => {
+    _ = usual().run(number => {
+      if number < 3 { return small() }
+      _ = tasks.uncanceled(1m, () => tasks.sleep(1s + overrun))
+      none
+    }) catch CheckpointError.not_saved(_, _, _) {
+      return false
+    }
+
+    true
+  })
+
+  expect was_saved == (overrun < 5s) and saved() == trained_line(if was_saved { 3 } else { 0 })
+}
+
+test "a run that starts past its deadline still saves" {
+  ended = tasks.limit_waits(0s, () => usual().run(small_batches))
+  expect ended == trained_line(25) and saved() == ended
+}
