@@ -1,4 +1,5 @@
 import json
+import sim
 import system { FakeDisk }
 
 fn xor_network() -> Network {
@@ -419,4 +420,17 @@ test "a checkpoint's failure says what's wrong" {
     == "the checkpoint is of a run with other starting weights"
   expect "{CheckpointError.refused(:unknown_version(2))}"
     == "the checkpoint is in version 2 of the format, which is unknown"
+}
+
+// How many bytes it takes to report that a trainer is still stalled.
+fn cost_of_stall(edit trainer: Trainer) -> Int {
+  sim.bytes_allocated(() => trainer.train(_ => none) catch :stalled(_, _, _) {})
+}
+
+test "a stall costs no more after a long row of skips than after a short one" {
+  var trainer = line_trainer()
+  for _ in 0..100 { _ = trainer.step(big_batch()) }
+  at_first = cost_of_stall(edit trainer)
+  for _ in 0..900 { _ = trainer.step(big_batch()) }
+  expect trainer.is_stalled() and cost_of_stall(edit trainer) == at_first
 }

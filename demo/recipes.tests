@@ -1,0 +1,53 @@
+import loss_scaling { Layer, Network, Optimizer, Scaling, Shape }
+import sim
+
+const readme: [u8] = embed "../README.md"
+const recipes: [u8] = embed "recipes.stet"
+
+// Returns the lines of one of README.md's samples, as they'd be in a function.
+fn sample_with(words: Str) -> Text {
+  text = readme.utf8_lossy()
+  sample = text.split_text("```")
+      .first_where(block => { block.starts_with("stet\n") and block.contains(words) })
+    else panic("README.md has no sample with {words}")
+
+  sample.lines()[1..].map(line => if line.is_empty() { "\n" } else { "  {line}\n" }).join("")
+}
+
+test "README.md shows the code that's tested here" {
+  expect recipes.contains("\{\n{sample_with("catch :stalled")}")
+}
+
+// Some batches that are applied, a row that overflows at any scale, and some more that are applied.
+data Rough { before: Few, overflows: Overflows, after: Few }
+
+type Few = Int where 1 <= it <= 8
+type Overflows = Int where 100 <= it <= 200
+
+const width = 100
+
+fn Rough.batch(self, number: Int) -> Batch? {
+  if number == @before + @overflows + @after { return none }
+
+  input: F32 = if @before <= number < @before + @overflows { 1e20 } else { 0.01 }
+  Batch { inputs: List.filled(width, input), targets: :values(List.filled(width, F32(1))) }
+}
+
+// The way out has to allocate what the steps alone do, give or take less than a byte a weight.
+fn Rough.expect_no_copies(self, optimizer: Optimizer) {
+  network = Network(Shape { channels: width }, [Layer.dense(width)])
+  var trainer = Trainer(network, optimizer, Scaling(1.0))
+  var by_hand = Trainer(network, optimizer, Scaling(1.0))
+  way_out = sim.bytes_allocated(() => train_past_a_stall(edit trainer, n => @batch(n)))
+  steps = sim.bytes_allocated(() => {
+    while @batch(by_hand.log.batch_count) is some(batch) { _ = by_hand.step(batch) }
+  })
+
+  expect trainer.log.batch_count == @before + @overflows + @after
+  expect trainer.applied_steps == @before + @after and trainer.floor().exponent == -4
+  expect way_out - steps < network.weights.size
+}
+
+test "the way out of a stall makes no copy of the weights" {
+  Rough { before: 2, overflows: 100, after: 8 }.expect_no_copies(Optimizer.adam())
+}
