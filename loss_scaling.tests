@@ -116,6 +116,9 @@ fn line() -> Network {
 // On the line, this one overflows at any scale from 1/2 up.
 fn big_batch() -> Batch { Batch { inputs: [20_000.0], targets: :values([5.0]) } }
 
+// This one overflows at any scale.
+fn huge_batch() -> Batch { Batch { inputs: [1.0], targets: :values([1e30]) } }
+
 fn small_batch() -> Batch { Batch { inputs: [1.0], targets: :values([1.0]) } }
 
 fn line_trainer() -> Trainer { Trainer(line(), Optimizer.sgd(0.25), Scaling(1.0)) }
@@ -348,7 +351,7 @@ test "a run whose floor is lowered agrees with the spec's words, and is replayed
       batch = match move {
         :small => small_batch()
         :big => big_batch()
-        else => Batch { inputs: [1.0], targets: :values([1e30]) }
+        else => huge_batch()
       }
 
       batches.push(batch)
@@ -433,4 +436,23 @@ test "a stall costs no more after a long row of skips than after a short one" {
   at_first = cost_of_stall(edit trainer)
   for _ in 0..900 { _ = trainer.step(big_batch()) }
   expect trainer.is_stalled() and cost_of_stall(edit trainer) == at_first
+}
+
+test "whatever a trainer has been through, a stall allocates nothing but its list of lowerings" (
+  moves: Moves,
+  skips: u8,
+) {
+  var trainer = Trainer(line(), Optimizer.sgd(1e-12), Scaling(2.0, floor: 2.0, growth_interval: 2))
+  for move in moves {
+    match move {
+      :floor(exponent) => trainer.lower_floor(2.0.powi(exponent)) catch :higher {}
+      :small => _ = trainer.step(small_batch())
+      :big => _ = trainer.step(big_batch())
+      :huge => _ = trainer.step(huge_batch())
+    }
+  }
+
+  while not trainer.is_stalled() { _ = trainer.step(huge_batch()) }
+  for _ in 0..skips { _ = trainer.step(huge_batch()) }
+  expect cost_of_stall(edit trainer) <= 16 * trainer.log.lowerings.size
 }

@@ -51,3 +51,11 @@ fn Rough.expect_no_copies(self, optimizer: Optimizer) {
 test "the way out of a stall makes no copy of the weights" {
   Rough { before: 2, overflows: 100, after: 8 }.expect_no_copies(Optimizer.adam())
 }
+
+test "nor of anything else that's large, wherever the stall comes and however long it is" (
+  rough: Rough,
+) {
+  set_time_limit(120s)
+
+  rough.expect_no_copies(each(Optimizer.sgd(0.01), Optimizer.adam()))
+}
