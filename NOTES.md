@@ -57,6 +57,8 @@ None.
   takes the steps itself can ask `has_diverged()`.
 - The skip that lowers the scale to the floor doesn't count toward a stall. A refused batch neither
   counts nor breaks the row, and it makes no difference how the steps were taken.
+- A stall takes no longer to report as the log grows, and going on from one needs no more memory than
+  the run did, once I've let go of the failure.
 - Lowering the floor ends a stall at once, so a stalled trainer that's given a lower floor and no more
   batches succeeds.
 - A stalled trainer whose source has no batch left fails again, with the last step's number. If the

@@ -43,7 +43,7 @@ To run it: `stet build demo/main.stet -o tmp/demo && tmp/demo`.
 | Batch | `Batch { inputs, targets }`, with one example after another. `:classes(…)` targets train by softmax cross-entropy, and `:values(…)` by mean squared error. |
 | Optimizer | `Optimizer.sgd(learning_rate, momentum)` or `Optimizer.adam(learning_rate, beta1, beta2, epsilon)`. An epsilon below 1e-15 is refused. |
 | Scaling | `Scaling(start, floor, ceiling, growth_interval)`. The last three default to 1, 2^24 and 2000. A scale is a power of two from 2^-48 to 2^125. |
-| RunLog | `events`, `batch_count`, the `scaling` that the run started with, any `lowerings` of its floor, `scale_at(batch)` and `first_difference(other)`. It reads and writes as JSON. |
+| RunLog | `events`, `batch_count`, the `scaling` that the run started with, any `lowerings` of its floor, `scale_at(batch)` and `first_difference(other)`. It reads and writes as JSON. Copies of a log share their events, so write `events.value` to compare those with a list. |
 | Trainer | `Trainer(network, optimizer, scaling)`, to see each `step(batch)`'s loss, or to `train(source)` in stages and keep the progress if a batch is refused. `into_network()` ends it without copying the weights. |
 
 To look at a step's gradients, call `trainer.begin_step(batch)`. The compiler refuses a program that
@@ -129,15 +129,19 @@ and goes on. Keep the new floor in your program, since a higher one is now `:ano
 **With a trainer,** call `lower_floor` at any time, even while a step is pending:
 
 ```stet
-trainer.train(source) catch :stalled(_, _, _) {
+trainer.train(source) catch :stalled(_, _, _) {}
+if trainer.is_stalled() {
   trainer.lower_floor(trainer.floor().value() / 16.0)
   trainer.train(source)
 }
 ```
 
-It fails with `:higher`, or with `:bad_floor` for a number that no floor may be, and then changes
-nothing. Nor does the floor that it already has. Plain `train` keeps no moments once it has failed, so
-use one of these two for a run that you may want to go on with.
+Train again after the `catch`, and not inside it. The stall shares the trainer's weights and events, so
+a step that's taken while you hold it has to copy them.
+
+`lower_floor` fails with `:higher`, or with `:bad_floor` for a number that no floor may be, and then
+changes nothing. Nor does the floor that it already has. Plain `train` keeps no moments once it has
+failed, so use one of these two for a run that you may want to go on with.
 
 To replay such a run, lower the floor at the same batches:
 
@@ -273,4 +277,6 @@ yours takes no training steps and saves no checkpoints of its own.
 - That a run's saves outlast a deadline or a cancel, by up to 5 s.
 - That a run isn't refused for having a lower floor than its checkpoint, and that a pending step can be
   finished after a lowering. That checkpoints and logs from before floors could be lowered still open.
+- That a stall copies neither the weights nor the events, and nor does the way out of one that's shown
+  above. slow/stalls.sh measures that in a built program.
 - That a program with no checkpoint needs no access to files, which slow/grants.sh checks.

@@ -317,12 +317,13 @@ test "a lower floor ends a stall, and skips at the old one don't count toward th
   expect trainer.network.weights == [24_992.0, 1.25]
 }
 
-test "the README's way out of a stall works" {
+test "a stall keeps its own weights and log while its trainer goes on" {
   var trainer = usual_trainer()
   batches = List.filled(105, big_batch())
-  trainer.train(n => batches.get(n)) catch :stalled(_, _, _) {
+  trainer.train(n => batches.get(n)) catch :stalled(_, network, log) {
     trainer.lower_floor(trainer.floor().value() / 16.0)
     trainer.train(n => batches.get(n))
+    expect network.weights == [0.0, 0.0] and log.events.size == 102 and log.lowerings.is_empty()
   }
 
   expect trainer.network.weights == [24_992.0, 1.25] and trainer.floor().exponent == -4

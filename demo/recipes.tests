@@ -24,7 +24,7 @@ data Rough { before: Few, overflows: Overflows, after: Few }
 type Few = Int where 1 <= it <= 8
 type Overflows = Int where 100 <= it <= 200
 
-const width = 100
+const width = 24
 
 fn Rough.batch(self, number: Int) -> Batch? {
   if number == @before + @overflows + @after { return none }

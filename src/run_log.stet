@@ -28,7 +28,8 @@ pub type RunLog {
   // The settings that the run started with.
   pub readonly scaling: Scaling,
   pub readonly batch_count: Int,
-  pub readonly events: List<Event>,
+  // Copies of a log share these, so that a stall takes no longer to report as the log grows.
+  pub readonly events: Frozen<List<Event>>,
   pub readonly lowerings: List<Lowering> = [],
 }
   claim @batch_count >= 0
@@ -109,7 +110,7 @@ pub RunLog is Json { omits_defaults = true }
 pub RunLog is Bytes
 
 internal fn RunLog.new(scaling: Scaling) -> RunLog {
-  RunLog { scaling, batch_count: 0, events: [] }
+  RunLog { scaling, batch_count: 0, events: Frozen.of([]) }
 }
 
 // Notes how the next batch ended, given the scaler as it was before that step and after it.
@@ -125,7 +126,7 @@ internal fn RunLog.record(edit self, was_skipped: Bool, before: Scaler, after: S
 
   if was_skipped or before.scale != after.scale {
     event = Event { batch: @batch_count, was_skipped, before: before.scale, after: after.scale }
-    @events.push(event)
+    @events.edit_value(events => events.push(event))
   }
 
   @batch_count += 1
@@ -161,8 +162,12 @@ pub spec fn RunLog.follows(
   @scaling == earlier.scaling
     and @lowerings == earlier.lowerings
     and @batch_count == earlier.batch_count + 1
-    and @events
-      == if was_skipped or before != after { earlier.events + [event] } else { earlier.events }
+    and @events.value
+      == if was_skipped or before != after {
+        earlier.events.value + [event]
+      } else {
+        earlier.events.value
+      }
 }
 
 internal fn RunLog.is_stalled(self) -> Bool {

@@ -123,7 +123,10 @@ test "a short log is read exactly if some run leaves it" {
 
   batch_count = each(0..=4)
   real = List.filled_by(1 << batch_count, bits => {
-    logged(narrow_scaling(), List.filled_by(batch_count, i => ((bits >> i) & 1) == 1)).0.events
+    logged(
+      narrow_scaling(),
+      List.filled_by(batch_count, i => ((bits >> i) & 1) == 1),
+    ).0.events.value
   })
 
   var choices = List<Event>()

@@ -52,7 +52,7 @@ pub type TrainingError =
   | bad_batch(batch: Int, reason: BadBatch)
   | diverged
   // `batch` is the last step's number. The network and the log are the trainer's as they stood, and
-  // the weights are shared with it, so that a stall needs no memory for a copy of them.
+  // share its weights and events. If it takes a step while this is held, it has to copy them.
   | stalled(batch: Int, network: Frozen<Network>, log: RunLog)
 
 TrainingError is Shown {
