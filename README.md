@@ -148,7 +148,10 @@ To replay such a run, lower the floor at the same batches:
 ```stet
 var replay = Trainer(network, optimizer, log.scaling)
 for lowering in log.lowerings {
-  while replay.log.batch_count < lowering.batch { _ = replay.step(batches[replay.log.batch_count]) }
+  while replay.log.batch_count < lowering.batch {
+    _ = replay.step(batches[replay.log.batch_count])
+  }
+
   replay.lower_floor(lowering.floor.value())
 }
 

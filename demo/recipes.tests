@@ -1,4 +1,4 @@
-import loss_scaling { Layer, Network, Optimizer, Scaling, Shape }
+import loss_scaling { Layer, Scaling, Shape }
 import sim
 
 const readme: [u8] = embed "../README.md"
@@ -15,7 +15,8 @@ fn sample_with(words: Str) -> Text {
 }
 
 test "README.md shows the code that's tested here" {
-  expect recipes.contains("\{\n{sample_with("catch :stalled")}")
+  expect recipes.contains("\{\n{sample_with("catch :stalled")}\}\n")
+  expect recipes.contains("\{\n{sample_with("var replay")}  replay\n\}\n")
 }
 
 // Some batches that are applied, a row that overflows at any scale, and some more that are applied.
@@ -58,4 +59,31 @@ test "nor of anything else that's large, wherever the stall comes and however lo
   set_time_limit(120s)
 
   rough.expect_no_copies(each(Optimizer.sgd(0.01), Optimizer.adam()))
+}
+
+// One weight and one bias, which both start at zero.
+fn line() -> Network {
+  var network = Network(Shape { channels: 1 }, [Layer.dense(1)])
+  network.set_weights([0.0, 0.0])
+  network
+}
+
+fn point(input: F32, target: F32) -> Batch { Batch { inputs: [input], targets: :values([target]) } }
+
+test "a run that went on after its stalls is replayed" {
+  (big_count, floor, first_stall) = each((100, 1.0, 101), (150, 0.5, 102))
+  (small, sgd) = (point(1.0, 1.0), Optimizer.sgd(0.125))
+  batches =
+    List.filled(2, small) + List.filled(big_count, point(20_000.0, 5.0)) + List.filled(10, small)
+
+  var trainer = Trainer(line(), sgd, Scaling(1.0)), stalls = List<Int>()
+  trainer.train(n => batches[..2].get(n))
+  trainer.lower_floor(floor)
+  while trainer.log.batch_count < batches.size {
+    trainer.train(n => batches.get(n)) catch :stalled(number, _, _) { stalls.push(number) }
+  }
+
+  expect stalls.first() == first_stall and trainer.log.batch_count == big_count + 12
+  expect trainer.network.weights == [0.49987793, 0.49987793]
+  expect replayed(line(), sgd, batches, trainer.log) == trainer
 }
