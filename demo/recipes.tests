@@ -1,4 +1,5 @@
-import loss_scaling { Layer, Scaling, Shape }
+import json
+import loss_scaling { BadBatch, Layer, Scaling, Shape }
 import sim
 
 const readme: [u8] = embed "../README.md"
@@ -86,4 +87,33 @@ test "a run that went on after its stalls is replayed" {
   expect stalls.first() == first_stall and trainer.log.batch_count == big_count + 12
   expect trainer.network.weights == [0.49987793, 0.49987793]
   expect replayed(line(), sgd, batches, trainer.log) == trainer
+}
+
+type FloorExponent = Int where -4 <= it <= 1
+
+// A row of skips is short, or else about as long as a stall.
+type Move = good | few_skips(Few) | many_skips(Few) | refused | lower(FloorExponent)
+type Moves = List<Move> where it.size <= 6
+
+test "so is any run, however it went and wherever it ended" (moves: Moves, unused_batches: Bool) {
+  // The second learning rate makes the run diverge.
+  optimizer = Optimizer.sgd(each(0.125, 3e38), momentum: 0.5)
+  var trainer = Trainer(line(), optimizer, Scaling(2.0, floor: 2.0, growth_interval: 2))
+  var batches = List<Batch>()
+  for move in moves {
+    match move {
+      :good => batches.push(point(1.0, 1.0))
+      :few_skips(count) => batches.grow_by(count, point(1.0, 1e30))
+      :many_skips(count) => batches.grow_by(96 + count, point(1.0, 1e30))
+      :refused => expect trainer.step(point(F32.nan(), 1.0)) fails BadBatch(_)
+      :lower(exponent) => trainer.lower_floor(2.0.powi(exponent)) catch :higher {}
+    }
+
+    for batch in batches[trainer.log.batch_count..] { _ = trainer.step(batch) }
+  }
+
+  if unused_batches { batches.push(point(1.0, 1.0)) }
+  replay = replayed(line(), optimizer, batches, json.decode<RunLog>(json.encode(trainer.log)))
+  expect replay.log == trainer.log
+  expect replay.network.weights.map(w => w.bits()) == trainer.network.weights.map(w => w.bits())
 }
