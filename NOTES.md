@@ -28,6 +28,7 @@ None.
 14. Lowering the floor costs me nothing that the run has learned.
 15. A floor never rises, and a refused one changes nothing, in the trainer or on the disk.
 16. Neither a deadline nor a cancel stops a run's save, until 5 s after it.
+17. README.md's replay gives any run's weights and log again.
 
 ## Other rules
 - The floor wins over halving. A step that overflows there is skipped and logged, the count of clean

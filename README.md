@@ -61,9 +61,23 @@ However large the batch, adding up a gradient is off by at most 0.2% of the sum 
 But each example's share of the mean is stored as a half float too, so a larger batch needs a larger
 scale to keep those from vanishing.
 
-To replay a run, call `train` again with the same starting network, batches and optimizer, and the
-log's `scaling`. The weights and the log come out the same to the last bit. If the log has
-`lowerings`, [make those again too](#lowering-the-floor).
+## Replaying a run
+Take the log's steps again, with the same starting network, optimizer and batches, and make any
+[lowerings of the floor](#lowering-the-floor) at the same batches:
+
+```stet
+var replay = Trainer(network, optimizer, log.scaling)
+for number in 0..=log.batch_count {
+  for lowering in log.lowerings {
+    if lowering.batch == number { replay.lower_floor(lowering.floor.value()) }
+  }
+
+  if number < log.batch_count { _ = replay.step(batches[number]) }
+}
+```
+
+That gives any run's weights and log, to the last bit. It uses `step` because `train` would fail at the
+first stall, even one that the run went on from.
 
 ## Checkpoints
 A run with checkpoints goes on from where it was whenever you start the same program again:
@@ -142,21 +156,6 @@ a step that's taken while you hold it has to copy them.
 `lower_floor` fails with `:higher`, or with `:bad_floor` for a number that no floor may be, and then
 changes nothing. Nor does the floor that it already has. Plain `train` keeps no moments once it has
 failed, so use one of these two for a run that you may want to go on with.
-
-To replay such a run, lower the floor at the same batches:
-
-```stet
-var replay = Trainer(network, optimizer, log.scaling)
-for lowering in log.lowerings {
-  while replay.log.batch_count < lowering.batch {
-    _ = replay.step(batches[replay.log.batch_count])
-  }
-
-  replay.lower_floor(lowering.floor.value())
-}
-
-replay.train(number => batches.get(number))
-```
 
 A copy of this package from before floors could be lowered refuses such a run's checkpoint as
 `:unknown_version(2)`. It still opens any other.
@@ -268,7 +267,7 @@ yours takes no training steps and saves no checkpoints of its own.
 - That along each axis, passing gradients back through a convolution takes at most twice the
   multiplications of its forward pass.
 - Which layers, weights and optimizer settings are refused, and the reason that any refusal gives.
-- Replaying a run, saving and comparing logs, and getting the same weights on one core as on four.
+- The replay above, saving and comparing logs, and getting the same weights on one core as on four.
 - That a short log is read from JSON exactly if some run could have left it.
 - That the compiler refuses a program that drops, repeats or edits a pending step.
 - That a checkpoint opens as the trainer that was saved, its size, and the reason for a refusal. That

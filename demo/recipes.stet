@@ -12,14 +12,13 @@ pub fn train_past_a_stall(edit trainer: Trainer, source: fn(Int) -> Batch?) {
 
 pub fn replayed(network: Network, optimizer: Optimizer, batches: [Batch], log: RunLog) -> Trainer {
   var replay = Trainer(network, optimizer, log.scaling)
-  for lowering in log.lowerings {
-    while replay.log.batch_count < lowering.batch {
-      _ = replay.step(batches[replay.log.batch_count])
+  for number in 0..=log.batch_count {
+    for lowering in log.lowerings {
+      if lowering.batch == number { replay.lower_floor(lowering.floor.value()) }
     }
 
-    replay.lower_floor(lowering.floor.value())
+    if number < log.batch_count { _ = replay.step(batches[number]) }
   }
 
-  replay.train(number => batches.get(number))
   replay
 }

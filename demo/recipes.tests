@@ -17,7 +17,7 @@ fn sample_with(words: Str) -> Text {
 
 test "README.md shows the code that's tested here" {
   expect recipes.contains("\{\n{sample_with("catch :stalled")}\}\n")
-  expect recipes.contains("\{\n{sample_with("var replay")}  replay\n\}\n")
+  expect recipes.contains("\{\n{sample_with("var replay")}\n  replay\n\}\n")
 }
 
 // Some batches that are applied, a row that overflows at any scale, and some more that are applied.
