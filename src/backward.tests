@@ -1,4 +1,6 @@
 import random
+import sim
+import tasks
 import ./batch { Targets }
 import ./layer { Layer, Shape, Window }
 import ./network { Network }
@@ -232,4 +234,29 @@ test "a forward pass that overflows shows too" {
   network.set_weights([1e30, 1e30, 0.0, 0.0, 1.0, -1.0, 0.0])
   batch = Batch { inputs: [1e30], targets: each(Targets.values([0.0]), :classes([0])) }
   expect gradients.has_overflow(stored_gradients(network, batch, 0))
+}
+
+// How many bytes it takes to pass one example's gradients back through a layer. Each product sets
+// up a workspace, so this also counts what made small products slow.
+fn bytes_going_back(layer: Layer, input: Shape) -> Int {
+  stage = Stage(layer, input, 0)
+  weights = List.filled(stage.weight_count(), F32(1))
+  deltas = gradients.zeros(stage.output_size())
+  inputs = List.filled(stage.patches.input_size(), F32(1))
+  sim.bytes_allocated(() => { _ = earlier_deltas(stage, weights, deltas, inputs, :relu) })
+}
+
+test "a long kernel or a long stride doesn't set up a product for each of its taps" {
+  layer = each(Layer.conv1d(4, 16_000), Layer.conv1d(4, 3, stride: 4000))
+  expect bytes_going_back(layer, Shape { width: 16_000, channels: 4 }) < 8_000_000
+}
+
+test "a long kernel keeps to the scratch space" {
+  stage = Stage(Layer.conv1d(1, 160_000), Shape { width: 160_000, channels: 1 }, 0)
+  (weights, inputs) = (List.filled(stage.weight_count(), F32(1)), List.filled(160_000, F32(1)))
+
+  // The deltas that it returns take 320 KB.
+  expect tasks.isolated(limits: tasks.Limits { memory: 1_320_000 }, () => {
+    earlier_deltas(stage, weights, gradients.zeros(1), inputs, :relu).size
+  }) == 160_000
 }
