@@ -260,3 +260,63 @@ test "a long kernel keeps to the scratch space" {
     earlier_deltas(stage, weights, gradients.zeros(1), inputs, :relu).size
   }) == 160_000
 }
+
+type Long = Int where 1 <= it <= 6000
+type Outputs = Int where 1 <= it <= 12
+
+test "whatever its window, a layer sets up at most a few products for each 1,000 inputs" (
+  width: Long,
+  outputs: Outputs,
+  stride: Long,
+  padding: u8,
+  is_upright: Bool,
+) {
+  set_time_limit(120s)
+
+  // The kernel is short, or else as long as it can be with that many outputs.
+  step = each(1, min(stride, 40), stride)
+  size = each(min(3, width), width + 2 * Int(padding) - (outputs - 1) * step)
+  if size < 1 { return }
+
+  (window, point) = (Window { size, stride: step, padding }, Window { size: 1 })
+  bytes = if is_upright {
+    bytes_going_back(Layer.conv(1, window, point), Shape { height: width, channels: 1 })
+  } else {
+    bytes_going_back(Layer.conv(1, point, window), Shape { width, channels: 1 })
+  }
+
+  // A product's workspace takes 108 KB.
+  expect bytes <= 110_000 * (10 + 4 * width / 1000)
+}
+
+test "gradients are the plain version's behind windows with many phases, along either axis" {
+  set_time_limit(120s)
+
+  window = each(
+    Window { size: 900 },
+    Window { size: 895, stride: 3, padding: 1 },
+    Window { size: 3, stride: 400 },
+    Window { size: 350, stride: 300, padding: 100 },
+  )
+
+  other = Window { size: each(2, 3) }
+  (layer, input) = each(
+    (Layer.conv(2, window, other), Shape { height: 900, width: 3, channels: 1 }),
+    (Layer.conv(2, other, window), Shape { height: 3, width: 900, channels: 1 }),
+  )
+
+  expect_plain_gradients(Design { input, layers: [Layer.conv2d(5, 1, :tanh), layer] }, 2, 8, 1)
+}
+
+test "so they are behind a long kernel over more channels than a block has" {
+  layers = [Layer.conv2d(100, 1, :tanh), Layer.conv2d(2, 3, stride: each(1, 3))]
+  input = Shape { height: 3, width: each(3, 7), channels: 1 }
+  expect_plain_gradients(Design { input, layers: copy layers }, 2, 8, 1)
+}
+
+test "a NaN from a tanh shows, even at an input that a stride passes over" {
+  stage = Stage(Layer.conv1d(1, 1, stride: 4), Shape { width: 5, channels: 1 }, 0)
+  inputs = [0.0, 0.0, F32.nan(), 0.0, 0.0]
+  earlier = earlier_deltas(stage, [1.0, 0.0], gradients.zeros(2), inputs, :tanh)
+  expect earlier.map(stored => stored.to_f32().is_nan()) == [false, false, true, false, false]
+}
