@@ -219,7 +219,10 @@ fn train_until_due<E>(
 ) -> Bool fails TrainingError | E {
   proved require interval >= 1
 
-  claim if succeeds { not trainer.log.ends_in_stall() }
+  claim if succeeds {
+    not trainer.log.ends_in_stall() and not trainer.has_diverged()
+  }
+
   claim if succeeds and not result { not trainer.log.ends_in_skip_at_floor() }
 
   saved = trainer.log.batch_count
