@@ -35,6 +35,7 @@ None.
   steps restarts, and the scale stays.
 - The ceiling wins over doubling. The scale doesn't change, so nothing is logged and the count goes on.
 - A skipped batch isn't tried again. The next step takes the next batch.
+- A change that's made for speed alters no bit of any step's weights, moments or log.
 - A replay needs the same network, optimizer and batches. The log only holds the scaling settings that
   the run started with, each lowering of the floor, and what happened.
 - A lowering isn't an event, and only shows in `first_difference` once it changes a step. Each one is

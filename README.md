@@ -172,9 +172,14 @@ bench/main.stet gave these times for a step with Adam and a batch of 32, on a 2.
 | Keywords, three 2-D convolutions | 155,596 | 48 ms | 25 ms | under 16 MB |
 | Three dense layers | 8,237,068 | 47 ms | 23 ms | 120 MB |
 
+A convolution that covers its whole input takes at most twice as long as the same dense layer.
+
 With Adam, the dense network's checkpoint takes 99 MB. Saving it or resuming from it adds under 1 MB to
 the run's peak, and opening just its network peaks at 36 MB, as slow/checkpoint_memory.sh measures. A
 new trainer takes a checksum of its weights, in about 2 ms for 8 million.
+
+Inside a server's request, a pool task or `tasks.isolated`, Stet copies shared values to change them.
+There each applied step copies the weights, and each new event copies the log's events.
 
 ## What's proved
 **A step**
@@ -265,7 +270,8 @@ yours takes no training steps and saves no checkpoints of its own.
   paper's if epsilon is near its limit and the gradient is smaller still.
 - That a step reports its batch's loss, and that `unscaled_gradient` gives what the optimizer gets.
 - That along each axis, passing gradients back through a convolution takes at most twice the
-  multiplications of its forward pass.
+  multiplications of its forward pass, and only a few products for each 1,000 inputs.
+  slow/convolutions.sh measures the time and the memory of a long kernel and a long stride.
 - Which layers, weights and optimizer settings are refused, and the reason that any refusal gives.
 - The replay above, saving and comparing logs, and getting the same weights on one core as on four.
 - That a short log is read from JSON exactly if some run could have left it.

@@ -197,22 +197,43 @@ spec fn Phase.lies_in(self, forward_axis: Axis) -> Bool {
 // The most outputs that one of its inputs reaches. Its other taps only meet padding.
 fn Phase.max_reach(self) -> Size { min(@axis.taps, @axis.inputs) }
 
-fn phases(forward_axis: Axis) -> List<Phase> {
-  proved require is_fitted(forward_axis)
+// A long kernel or stride has thousands of small phases, and a product for each would be slow to
+// set up. But most have the same `axis` as their neighbors, so they see the same patches of the
+// deltas and can share a product. Such a run of phases is a family.
+spec fn is_family(phases: [Phase], forward_axis: Axis) -> Bool {
+  phases.size >= 1
+    and phases.size * phases[0].axis.outputs <= forward_axis.inputs
+    and every phase in phases { phase.lies_in(forward_axis) and phase.axis == phases[0].axis }
+}
 
-  claim every phase in result { phase.lies_in(forward_axis) }
+// This many inputs are worth a product, and their phases take little memory.
+const max_family_inputs = 768
+
+// Returns the family whose first phase starts at the input `start`, and where the next one starts.
+fn family_from(forward_axis: Axis, start: Size) -> (List<Phase>, Size) {
+  proved require is_fitted(forward_axis), start < forward_axis.inputs
+
+  claim is_family(result.0, forward_axis) and result.1 > start
 
   // Each output reaches an input through one tap at most. So if there are fewer outputs than taps,
   // inputs that are far apart share none, and belong in different phases.
   Axis { inputs, outputs, taps, stride, padding: _ } = forward_axis
   max_inputs = if outputs < taps.ceil_div(stride) { outputs } else { inputs }
 
-  var all = List<Phase>()
-  for first in 0..inputs {
-    if first / stride % max_inputs == 0 { all.push(phase_from(forward_axis, first, max_inputs)) }
+  head = phase_from(forward_axis, start, max_inputs)
+  max_phases = min(inputs, max_family_inputs) / head.axis.outputs
+  var family: List<Phase> = [head]
+  for first in start + 1..inputs {
+    invariant is_family(family, forward_axis) and family[0].axis == head.axis
+
+    if first / stride % max_inputs != 0 { continue }
+
+    phase = phase_from(forward_axis, first, max_inputs)
+    if phase.axis != head.axis or family.size >= max_phases { return (family, first) }
+    family.push(phase)
   }
 
-  all
+  (family, inputs)
 }
 
 fn phase_from(forward_axis: Axis, first_input: Size, max_inputs: Size) -> Phase {
@@ -277,51 +298,145 @@ fn earlier_deltas(
   claim never panics
   claim result.size == inputs.size
 
-  Patches { vertical, horizontal, channels } = stage.patches
+  (vertical, horizontal) = (stage.patches.vertical, stage.patches.horizontal)
   weights = all_weights[stage.first_weight..stage.end_weight()]
-  examples = inputs.size / stage.patches.input_size()
+  var earlier = gradients.zeros(inputs.size), y: Size = 0
+  while y < vertical.inputs {
+    decreases vertical.inputs - y
 
-  var earlier = gradients.zeros(inputs.size)
-  for down in phases(vertical) {
-    for across in phases(horizontal) {
-      patches = phase_patches(stage, down, across)
-      prove patches.positions() * channels <= stage.patches.input_size()
-      prove examples * patches.positions() * channels <= inputs.size
-      prove deltas.size / patches.input_size() == examples
-      product.multiply(
-        Sizes {
-          rows: examples * patches.positions(),
-          depth: patches.patch_size(),
-          columns: channels,
-          max_terms: down.max_reach() * across.max_reach() * stage.filters,
-        },
-        :by_rows,
-        (row, from, edit piece) => patches.read_piece(
-          deltas,
-          gradients.widen,
-          row,
-          from,
-          edit piece,
-        ),
-        :transposed,
-        (channel, from, edit piece) => read_taps(
-          stage,
-          weights,
-          down,
-          across,
-          channel,
-          from,
-          edit piece,
-        ),
-        (row, from, sums) => {
-          at = input_index(stage, down, across, examples, row, from)
-          store_deltas(activation, inputs, sums, edit earlier, at)
-        },
-      )
+    (downs, next_y) = family_from(vertical, y)
+    var x: Size = 0
+    while x < horizontal.inputs {
+      decreases horizontal.inputs - x
+
+      (acrosses, next_x) = family_from(horizontal, x)
+      pass_back(stage, weights, deltas, inputs, activation, downs, acrosses, edit earlier)
+      x = next_x
     }
+
+    y = next_y
   }
 
   earlier
+}
+
+// Stores the deltas of the inputs that are in a family of each axis. The product has a column for
+// each channel of each pair of their phases.
+fn pass_back(
+  stage: Stage,
+  weights: [F32],
+  deltas: [F16],
+  inputs: [F32],
+  activation: Activation,
+  downs: [Phase],
+  acrosses: [Phase],
+  edit earlier: [F16],
+) {
+  proved require are_for(stage, inputs, deltas), weights.size == stage.weight_count()
+  proved require is_family(downs, stage.patches.vertical)
+  proved require is_family(acrosses, stage.patches.horizontal), earlier.size == inputs.size
+
+  claim never panics
+
+  channels = stage.patches.channels
+  examples = inputs.size / stage.patches.input_size()
+  (first_down, first_across) = (downs[0], acrosses[0])
+  patches = phase_patches(stage, first_down, first_across)
+  spec pairs = downs.size * acrosses.size
+  proof product_grows(
+    downs.size * first_down.axis.outputs,
+    acrosses.size * first_across.axis.outputs,
+    stage.patches.vertical.inputs,
+    stage.patches.horizontal.inputs,
+  )
+  prove patches.positions() * pairs
+    <= stage.patches.vertical.inputs * stage.patches.horizontal.inputs
+  prove patches.positions() * (pairs * channels) <= stage.patches.input_size()
+  prove pairs <= pairs * channels <= stage.patches.input_size()
+  prove examples * patches.positions() * (pairs * channels) <= inputs.size
+  prove examples * patches.positions() <= inputs.size
+  prove deltas.size / patches.input_size() == examples
+  product.multiply(
+    Sizes {
+      rows: examples * patches.positions(),
+      depth: patches.patch_size(),
+      columns: downs.size * acrosses.size * channels,
+      max_terms: first_down.max_reach() * first_across.max_reach() * stage.filters,
+    },
+    :by_rows,
+    (row, from, edit piece) => patches.read_piece(deltas, gradients.widen, row, from, edit piece),
+    :transposed,
+    (column, from, edit piece) => {
+      (down, across, channel) = split_column(column, downs.size, acrosses.size, channels)
+      read_taps(stage, weights, downs[down], acrosses[across], channel, from, edit piece)
+    },
+    (row, from, sums) => {
+      // Most layers only have these columns, and this is quicker for them than the loop.
+      if from + sums.size <= channels {
+        at = input_index(stage, first_down, first_across, examples, row, from)
+        return store_deltas(activation, inputs, sums, edit earlier, at)
+      }
+
+      var done = 0
+      while done < sums.size {
+        (at, count) =
+          input_run(stage, downs, acrosses, examples, row, from + done, from + sums.size)
+        store_deltas(activation, inputs, sums[done..done + count], edit earlier, at)
+        done += count
+      }
+    },
+  )
+}
+
+// Returns where a row's input for the column `from` is, and how many of the columns `from..end` are
+// known to have theirs side by side there.
+inline fn input_run(
+  stage: Stage,
+  downs: [Phase],
+  acrosses: [Phase],
+  examples: Size,
+  row: Int,
+  from: Int,
+  end: Int,
+) -> (Int, Int) {
+  spec input_count = examples * stage.patches.input_size()
+
+  proved require is_family(downs, stage.patches.vertical)
+  proved require is_family(acrosses, stage.patches.horizontal), input_count <= Size.max_items()
+  proved require 0 <= row < examples * (downs[0].axis.outputs * acrosses[0].axis.outputs)
+  proved require 0 <= from < end <= downs.size * acrosses.size * stage.patches.channels
+
+  claim never panics
+  claim 1 <= result.1 <= end - from and 0 <= result.0 <= input_count - result.1
+
+  channels = stage.patches.channels
+  (down, across, channel) = split_column(from, downs.size, acrosses.size, channels)
+  at = input_index(stage, downs[down], acrosses[across], examples, row, channel)
+  if end - from <= channels - channel { return (at, end - from) }
+
+  // A later column has a later input, so the last one shows whether there's a gap.
+  (last_down, last_across, last_channel) =
+    split_column(end - 1, downs.size, acrosses.size, channels)
+  last = input_index(stage, downs[last_down], acrosses[last_across], examples, row, last_channel)
+  (at, if last + 1 - at == end - from { end - from } else { channels - channel })
+}
+
+// Returns which phase of each family a column is for, and which channel.
+inline fn split_column(
+  column: Int,
+  downs: Size,
+  acrosses: Size,
+  channels: Size,
+) -> (Int, Int, Int) {
+  proved require 0 <= column < downs * acrosses * channels
+
+  claim 0 <= result.0 < downs and 0 <= result.1 < acrosses and 0 <= result.2 < channels
+
+  // Most layers have no other columns, and they'd notice the divisions.
+  if column < channels { return (0, 0, column) }
+
+  pair = column / channels
+  (pair / acrosses, pair % acrosses, column % channels)
 }
 
 // Returns where a channel is among all the inputs, at the position that a phase's row is for.
@@ -380,6 +495,13 @@ fn read_taps(
   claim never panics
 
   Patches { vertical, horizontal, channels } = stage.patches
+  if down.axis.taps == 1 and across.axis.taps == 1 {
+    // A dense layer has a column for each input, and would notice the divisions below.
+    at = (down.last_tap * horizontal.taps + across.last_tap) * channels + channel
+    piece.copy_from(weights.chunk(at, stage.filters)[from..from + piece.size])
+    return
+  }
+
   var tap = from / stage.filters, skipped = from % stage.filters, done = 0
   while done < piece.size {
     invariant 0 <= done <= piece.size and 0 <= skipped < stage.filters and tap >= 0

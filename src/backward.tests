@@ -160,7 +160,13 @@ test "an overflow shows wherever it is in a long sum, and so does a total that's
 
 // How many multiply-adds the backward pass makes along an axis, for each of the forward pass's.
 fn backward_work(axis: Axis) -> F64 {
-  work = phases(axis).sum(phase => phase.axis.outputs * phase.axis.taps)
+  var work = 0, start: Size = 0
+  while start < axis.inputs {
+    (phases, next) = family_from(axis, start)
+    work += phases.sum(phase => phase.axis.outputs * phase.axis.taps)
+    start = next
+  }
+
   F64(work) / F64(axis.outputs * axis.taps)
 }
 

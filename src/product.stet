@@ -53,6 +53,12 @@ pub fn multiply(
 ) {
   require sizes.columns >= 1, sizes.rows * sizes.columns <= Size.max_items()
 
+  proof product_grows(
+    sizes.rows.ceil_div(block_size),
+    sizes.columns.ceil_div(block_size),
+    sizes.rows,
+    sizes.columns,
+  )
   blocks = sizes.rows.ceil_div(block_size) * sizes.columns.ceil_div(block_size)
   is_worth_sharing = sizes.depth >= min_shared_work / (block_size * extent(0, sizes.columns))
   wave_size = if is_worth_sharing { max_wave_size } else { 1 }
