@@ -182,6 +182,7 @@ internal fn RunLog.has_just_skipped_at_floor(self, steps: Size) -> Bool {
   claim result == @skipped_at_floor_since(@batch_count - steps)
 
   for done in 0..steps {
+    // The events that it has looked at so far were those of the last `done` batches.
     invariant done <= @events.size and @skipped_at_floor_since(@batch_count - done)
 
     (at, batch) = (@events.size - 1 - done, @batch_count - 1 - done)
