@@ -108,8 +108,9 @@ doesn't stall, or that's saved before it reaches the floor, still replaces the c
 
 A deadline or a cancel doesn't stop a run's saves **until 5 s after it,** which is Stet's limit for a
 task's cleanup. That time also has to cover the step that's under way, and a save that runs out of it
-fails as `:not_saved`. Nor does either end the run, so have your source return none once its wait is
-interrupted or `tasks.is_canceled()`. To give a `save` by hand the same 5 s, call it inside `as_cleanup`.
+fails as `:not_saved`. The run doesn't look at the time itself, so have your source return none once its
+wait is interrupted, or once `tasks.is_canceled()`. To give a `save` by hand the same 5 s, call it inside
+`as_cleanup`.
 
 It fails as `train` does, or with a `CheckpointError`:
 
@@ -138,7 +139,8 @@ also ends a stall.
 
 **With checkpoints,** start your program again with a lower floor and nothing else changed, as in
 `Scaling(1024.0, floor: 0.25)` for `Scaling(1024.0)`. The run lowers its checkpoint's floor, saves it
-and goes on. Keep the new floor in your program, since a higher one is now `:another_run(:scaling)`.
+and goes on from there, so after a stall it takes the later batches again. Keep the new floor in your
+program, since a higher one is now `:another_run(:scaling)`.
 
 **With a trainer,** call `lower_floor` at any time, even while a step is pending:
 
@@ -250,7 +252,7 @@ yours takes no training steps and saves no checkpoints of its own.
   module reads the header, and that part is only tested here.
 - That leaves out running out of memory, and the counts of steps, which overflow after 2^63 batches.
 - `stet add` warns of four unproved guards. Three are those counts, and the fourth is proved never to
-  fail. It also warns of a loop, which is `train`'s, and runs for as long as the source gives batches.
+  fail. It also warns of three loops, which are a run's, and go on while the source gives batches.
 
 ## What's checked at run time
 - A log that's read from JSON is refused unless it keeps the scale's rules.

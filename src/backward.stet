@@ -379,6 +379,8 @@ fn pass_back(
 
       var done = 0
       while done < sums.size {
+        decreases sums.size - done
+
         (at, count) =
           input_run(stage, downs, acrosses, examples, row, from + done, from + sums.size)
         store_deltas(activation, inputs, sums[done..done + count], edit earlier, at)
