@@ -8,14 +8,23 @@ trap 'rm -rf "$work"' EXIT
 stet build bench/convolutions.stet -o "$work/program"
 cd "$work"
 
+# Prints the least time and the least peak of five runs. With a large batch, either kind of network
+# peaks 2 MB higher in some runs than in others.
+measure() {
+  rm -f times peaks
+  for _ in 1 2 3 4 5; do
+    env time -a -o peaks -f %M ./program "$1" "$2" "$3" 6 >> times
+  done
+
+  echo "$(cut -d ' ' -f 1 times | sort -n | head -n 1) $(($(sort -n peaks | head -n 1) * 1024))"
+}
+
 # Trains a network and its twin on batches of a size, and sets the time and the peak of each.
 compare() {
-  env time -o long_peak -f %M ./program "$1" long "$2" 20 > long
-  env time -o twin_peak -f %M ./program "$1" twin "$2" 20 > twin
-  read -r long_time _ < long
-  read -r twin_time _ < twin
-  long_peak=$(($(cat long_peak) * 1024))
-  twin_peak=$(($(cat twin_peak) * 1024))
+  measure "$1" long "$2" > long
+  measure "$1" twin "$2" > twin
+  read -r long_time long_peak < long
+  read -r twin_time twin_peak < twin
   echo "$1, $2 a batch: $long_time us and $long_peak bytes, against $twin_time and $twin_peak"
 }
 
