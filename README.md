@@ -252,7 +252,8 @@ yours takes no training steps and saves no checkpoints of its own.
   module reads the header, and that part is only tested here.
 - That leaves out running out of memory, and the counts of steps, which overflow after 2^63 batches.
 - `stet add` warns of four unproved guards. Three are those counts, and the fourth is proved never to
-  fail. It also warns of three loops, which are a run's, and go on while the source gives batches.
+  fail. It also warns of four loops. Two are a run's, and go on while the source gives batches, and the
+  other two are proved to end.
 
 ## What's checked at run time
 - A log that's read from JSON is refused unless it keeps the scale's rules.
