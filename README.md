@@ -57,6 +57,9 @@ number, the weights and the whole log. [Lower the floor](#lowering-the-floor) or
 normalize the data. Calling `Trainer.train` again tries the next batch, and an applied step ends the
 stall. `step` and `finish_step` never fail for one, so ask `trainer.is_stalled()`.
 
+If a learning rate drives a weight to infinity, `train` fails with `:diverged`. A caller that takes the
+steps itself can ask `has_diverged()`.
+
 However large the batch, adding up a gradient is off by at most 0.2% of the sum of its terms' sizes.
 But each example's share of the mean is stored as a half float too, so a larger batch needs a larger
 scale to keep those from vanishing.
@@ -112,6 +115,12 @@ fails as `:not_saved`. The run doesn't look at the time itself, so have your sou
 wait is interrupted, or once `tasks.is_canceled()`. To give a `save` by hand the same 5 s, call it inside
 `as_cleanup`.
 
+**Only one run should use a checkpoint at a time.** Nothing enforces that. Each save is whole, and the
+last one wins, even if it has a higher floor.
+
+**A run resumes through a symbolic link, but fails at its first save,** since no save goes to a link.
+Give it the file's own name.
+
 It fails as `train` does, or with a `CheckpointError`:
 
 | Failure | What it means |
@@ -137,10 +146,13 @@ If your scale sinks to the floor, you can lower that to any power of two down to
 weights, the moments and the log. The scale stays where it is until the next overflow. A lower floor
 also ends a stall.
 
+**A very low floor lets the scale sink until gradients round to zero.** The run then learns nothing from
+them but still succeeds, and the floor can't be raised again.
+
 **With checkpoints,** start your program again with a lower floor and nothing else changed, as in
-`Scaling(1024.0, floor: 0.25)` for `Scaling(1024.0)`. The run lowers its checkpoint's floor, saves it
-and goes on from there, so after a stall it takes the later batches again. Keep the new floor in your
-program, since a higher one is now `:another_run(:scaling)`.
+`Scaling(1024.0, floor: 0.25)` for `Scaling(1024.0)`. The run lowers its checkpoint's floor and saves it
+before it asks for a batch. It goes on from there, so after a stall it takes the later batches again.
+Keep the new floor in your program, since a higher one is now `:another_run(:scaling)`.
 
 **With a trainer,** call `lower_floor` at any time, even while a step is pending:
 
@@ -153,14 +165,15 @@ if trainer.is_stalled() {
 ```
 
 Train again after the `catch`, and not inside it. The stall shares the trainer's weights and events, so
-a step that's taken while you hold it has to copy them.
+a step that's taken while you hold it has to copy them. A stall takes no longer to report as the log
+grows, and once you've let go of it, going on needs no more memory than the run did.
 
 `lower_floor` fails with `:higher`, or with `:bad_floor` for a number that no floor may be, and then
 changes nothing. Nor does the floor that it already has. Plain `train` keeps no moments once it has
 failed, so use one of these two for a run that you may want to go on with.
 
 A copy of this package from before floors could be lowered refuses such a run's checkpoint as
-`:unknown_version(2)`. It still opens any other.
+`:unknown_version(2)`. It still opens any other, since those are written in version 1 of the format.
 
 ## Memory and speed
 A weight takes 4 bytes and its gradient 2. Momentum adds 4 and Adam adds 8. A step also holds the
