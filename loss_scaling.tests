@@ -457,3 +457,37 @@ test "whatever a trainer has been through, a stall allocates nothing but its lis
   for _ in 0..skips { _ = trainer.step(huge_batch()) }
   expect cost_of_stall(edit trainer) <= 16 * trainer.log.lowerings.size
 }
+
+test "a very low floor lets the scale sink until gradients vanish, and the run still succeeds" {
+  (floor, learned, growth) =
+    each((0.5.powi(48), F32(0), "2^-48 -> 2^-47"), (1.0, 0.5, "2^0 -> 2^1"))
+  batches = List.filled(60, Batch { inputs: [1e20], targets: :values([1e20]) })
+    + List.filled(2000, small_batch())
+
+  run = train(line(), n => batches.get(n), Optimizer.sgd(0.125), Scaling(1024.0, floor))
+  expect run.network.weights == [learned, learned] and run.log.events.size == 61
+  expect "{run.log.events[60]}" == "batch 2059: applied, scale {growth}"
+}
+
+test "a bad interval, a missing or empty checkpoint and a diverged run each say what's wrong"
+    with Fs, Disk, FileInfo, FileControl = FakeDisk.new() {
+  (folder, sgd, scaling) = (grants.fake_folder(), Optimizer.sgd(0.125), Scaling(4.0))
+  expect message_of(() => train_with_checkpoints(line(), _ => none, sgd, scaling, folder, "run", 0))
+    == "the interval between checkpoints has to be at least 1"
+  expect message_of(() => open_trainer(folder.readable, "run")) == "the checkpoint doesn't exist"
+
+  Fs.files["run"] = []
+  expect message_of(() => open_trainer(folder.readable, "run"))
+    == "the checkpoint is damaged, or isn't one"
+
+  var diverging = Trainer(line(), Optimizer.sgd(3e38), scaling)
+  expect message_of(() => diverging.train(_ => small_batch()))
+    == "a weight grew too large for an F32, so the learning rate is far too high"
+  expect message_of(() => save(diverging, folder, "run"))
+    == "the trainer wasn't saved, since a weight grew too large for an F32"
+}
+
+fn message_of<R, E: Shown>(call: fn() -> R fails E) -> Text {
+  _ = call() catch failure { return "{failure}" }
+  panic("it succeeded")
+}

@@ -1,3 +1,4 @@
+import file_details
 import sim
 import system { FakeDisk }
 import tasks
@@ -564,4 +565,48 @@ test "a run can save until 5 s after it was interrupted, and no later" {
 test "a run that starts past its deadline still saves" {
   ended = tasks.limit_waits(0s, () => usual().run(small_batches))
   expect ended == trained_line(25) and saved() == ended
+}
+
+// Leaves a checkpoint of two small batches by plain SGD, and returns that run's plan.
+fn save_two_batches() -> Plan {
+  plan = from_scale(4.0, interval: 4)
+  expect plan.run(n => if n < 2 { small() } else { none }).network.weights == [0.375, 0.375]
+  plan
+}
+
+test "a run resumes through a link, but fails at its first save" {
+  plan = Plan { ..save_two_batches(), name: "link" }
+  file_details.make_symlink("run", "link")
+
+  var asked = List<Int>()
+  _ = plan.run(number => {
+    asked.push(number)
+    if number < 10 { small() } else { none }
+  }) catch CheckpointError.not_saved(_, network, log) {
+    expect asked == [2, 3] and network.weights == [0.46875, 0.46875] and log.batch_count == 4
+    expect file_details.link_target("link") == "run".bytes and saved().log.batch_count == 2
+    return
+  }
+
+  panic("the run succeeded")
+}
+
+test "a starting weight or a momentum of -0 makes it another run" {
+  var plan = save_two_batches()
+  expect_refusal(Plan { ..plan, optimizer: Optimizer.sgd(0.125, -0.0) }, :another_run(:optimizer))
+  plan.network.set_weights([-0.0, 0.0])
+  expect_refusal(plan, :another_run(:starting_weights))
+}
+
+test "a save by hand only outlasts a deadline inside `as_cleanup`" {
+  _ = save_two_batches()
+  var trainer = saved()
+  _ = trainer.step(small())
+
+  folder = grants.fake_folder()
+  expect tasks.limit_waits(0s, () => checkpoint.save(trainer, folder, "run")) fails :not_written(_)
+  expect saved().log.batch_count == 2
+
+  tasks.limit_waits(0s, () => as_cleanup(() => checkpoint.save(trainer, folder, "run")))
+  expect saved().log.batch_count == 3 and saved().network.weights == [0.4375, 0.4375]
 }

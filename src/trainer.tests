@@ -183,3 +183,25 @@ test "networks that only differ in how they were described are equal, and share 
   batch = Batch { inputs: [1.0, 2.0], targets: :values([1.0]) }
   expect not second.finish_step(first.begin_step(batch)).was_skipped
 }
+
+test "a tanh turns a sum that overflows into 1 or -1, and the step is applied" {
+  sign: F32 = each(1.0, -1.0)
+  var network = samples.line(:tanh)
+  network.set_weights([1e30, 0.0])
+  expect network.predict([sign * 1e30]) == [sign]
+
+  var trainer = Trainer(network, Optimizer.sgd(0.125), Scaling(4.0))
+  expect trainer.step(point(sign * 1e30, 0.0)) == StepReport { loss: 1.0, was_skipped: false }
+  expect trainer.network.weights == [1e30, 0.0] and trainer.log.events.is_empty()
+}
+
+test "batches may differ in size, and each step is of its own batch's mean" {
+  var trainer = line_trainer(Optimizer.sgd(0.125), Scaling(4.0))
+  expect trainer.step(point(1.0, 1.0)).loss == 1.0 and trainer.network.weights == [0.25, 0.25]
+
+  four = Batch { inputs: [1.0, 2.0, 3.0, 4.0], targets: :values([1.0, 0.0, 1.0, 0.0]) }
+  expect trainer.step(four).loss == 0.59375 and trainer.network.weights == [-0.125, 0.15625]
+
+  two = Batch { inputs: [2.0, -2.0], targets: :values([1.0, 1.0]) }
+  expect trainer.step(two).loss == 0.7744140625 and trainer.network.weights == [0.0, 0.3671875]
+}
