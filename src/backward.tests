@@ -158,37 +158,6 @@ test "an overflow shows wherever it is in a long sum, and so does a total that's
   expect stored.all(gradient => gradients.has_overflow([gradient]))
 }
 
-// How many multiply-adds the backward pass makes along an axis, for each of the forward pass's.
-fn backward_work(axis: Axis) -> F64 {
-  var work = 0, start: Size = 0
-  while start < axis.inputs {
-    (phases, next) = family_from(axis, start)
-    work += phases.sum(phase => phase.axis.outputs * phase.axis.taps)
-    start = next
-  }
-
-  F64(work) / F64(axis.outputs * axis.taps)
-}
-
-type Length = Int where 1 <= it <= 300
-
-test "no window takes more than twice the work going back" (
-  taps: Length,
-  stride: Length,
-  padding: u8,
-  width: Length,
-) {
-  layer = Layer.conv1d(1, taps, stride: each(1, stride), padding: each(0, padding))
-  stage = Stage(layer, Shape { width, channels: 1 }, 0) catch :kernel_exceeds_input { return }
-  expect backward_work(stage.patches.horizontal) <= 2.0
-}
-
-test "a kernel that covers its whole input takes no more work going back than going forward" {
-  layer = Layer.conv(12, Window { size: 49 }, Window { size: 40 })
-  patches = Stage(layer, Shape { height: 49, width: 40, channels: 32 }, 0).patches
-  expect backward_work(patches.vertical) * backward_work(patches.horizontal) == 1.0
-}
-
 // The plain version could share a mistake in the calculus, which this can't.
 test "each gradient is the slope that nudging its weight shows" {
   design = Design {

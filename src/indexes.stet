@@ -1,4 +1,4 @@
-// Lemmas about indexes into a matrix that's stored row by row.
+// Indexes into a matrix that's stored row by row, and lemmas about them.
 
 // An item's index is inside the matrix.
 pub proof fn joined(row: Int, rows: Int, column: Int, columns: Int) {
@@ -20,4 +20,14 @@ pub proof fn whole_rows(rows: Int, columns: Int) {
   require rows >= 0, columns >= 1
 
   claim rows * columns / columns == rows
+}
+
+// Returns the row and the column of an index.
+pub inline fn divide(index: Int, columns: Int) -> (Int, Int) {
+  proved require index >= 0, columns >= 1
+
+  claim result == (index / columns, index % columns)
+
+  // Most layers only ask about the first row, and they'd notice a division.
+  if index < columns { (0, index) } else { (index / columns, index % columns) }
 }

@@ -53,13 +53,7 @@ pub fn multiply(
 ) {
   require sizes.columns >= 1, sizes.rows * sizes.columns <= Size.max_items()
 
-  proof product_grows(
-    sizes.rows.ceil_div(block_size),
-    sizes.columns.ceil_div(block_size),
-    sizes.rows,
-    sizes.columns,
-  )
-  blocks = sizes.rows.ceil_div(block_size) * sizes.columns.ceil_div(block_size)
+  blocks = block_count(sizes)
   is_worth_sharing = sizes.depth >= min_shared_work / (block_size * extent(0, sizes.columns))
   wave_size = if is_worth_sharing { max_wave_size } else { 1 }
   is_long = (sizes.max_terms else sizes.depth) > part_size
@@ -95,6 +89,20 @@ pub fn multiply(
       for r in 0..rows { write(row + r, column, space.sums[r][..columns]) }
     }
   }
+}
+
+// If `multiply` had this proof step itself, the prover would ask it to meet each `proved require`
+// in its callers' closures, for any values that they could have captured.
+fn block_count(sizes: Sizes) -> Size {
+  proved require sizes.columns >= 1, sizes.rows * sizes.columns <= Size.max_items()
+
+  proof product_grows(
+    sizes.rows.ceil_div(block_size),
+    sizes.columns.ceil_div(block_size),
+    sizes.rows,
+    sizes.columns,
+  )
+  sizes.rows.ceil_div(block_size) * sizes.columns.ceil_div(block_size)
 }
 
 // Where a block is in the product.
