@@ -1,4 +1,7 @@
-// A whole run that saves checkpoints as it goes, and starts from the last one.
+// A whole run that saves checkpoints as it goes, and starts from the last one. It saves:
+// - before its first batch, if it starts afresh or lowers its checkpoint's floor (`start`)
+// - after any step at which its interval calls for that (`is_save_due`)
+// - as it ends, in any way but a stall (`train`)
 import grants { Readable, Writable }
 import io
 import ./batch { Batch }
@@ -10,7 +13,7 @@ import ./numbers
 import ./optimizer { Optimizer }
 import ./run_log { RunLog }
 import ./scaler { Scaling }
-import ./trainer { Trainer, TrainingError }
+import ./trainer { Stop, Trainer, TrainingError }
 
 pub type CheckpointError =
   | bad_interval
@@ -126,14 +129,43 @@ pub fn train<E>(
     invariant not checkpoint.save failed _ and not has_saved_skip_at_floor()
     invariant after train_until_due(_, _, _) returned _ { checkpoint.save called }
 
-    has_ended = train_until_due(edit trainer, source, interval) catch failure {
+    stop = train_until_due(edit trainer, source, interval) catch failure {
+      // This only matches our own trainer's stall. If the source fails with another trainer's,
+      // that's an `E` here, and no pattern matches an `E`, whatever type it stands for.
       if failure is not TrainingError.stalled(_, _, _) { save(trainer, folder, name) }
       fail failure
     }
 
     save(trainer, folder, name)
-    if has_ended { return trainer }
+    if stop is :source_ended { return trainer }
   }
+}
+
+// The interval calls for a save once the count of batches has reached one of its multiples since
+// the last save, which held `saved_batches`. That waits while steps are being skipped at the floor,
+// since the weights may have blown up.
+fn is_save_due(log: RunLog, saved_batches: Int, interval: Int) -> Bool {
+  proved require interval >= 1
+
+  log.batch_count / interval > saved_batches / interval and not log.has_just_skipped_at_floor(1)
+}
+
+// Trains a trainer that has just been saved or resumed, until a save is due or the source runs out.
+fn train_until_due<E>(
+  edit trainer: Trainer,
+  source: fn(Int) -> Batch? fails E,
+  interval: Int,
+) -> Stop fails TrainingError | E {
+  proved require interval >= 1
+
+  claim if succeeds {
+    not trainer.log.ends_in_stall() and not trainer.has_diverged()
+  }
+
+  claim if succeeds and result is :paused { not trainer.log.ends_in_skip_at_floor() }
+
+  saved_batches = trainer.log.batch_count
+  trainer.train_until(source, log => is_save_due(log, saved_batches, interval))
 }
 
 // The trainer is the one that was last saved, or else the one that was resumed.
@@ -208,38 +240,6 @@ fn resume(setup: Setup, folder: Readable, name: Str) -> Trainer fails Checkpoint
 
   if setup.difference(header) is some(difference) { fail :another_run(difference) }
   Trainer.restore(header, weights, moments) else fail :refused(:damaged)
-}
-
-// Trains until the count of batches has reached a multiple of the interval, and the last step
-// wasn't skipped at the floor. Returns true if the source ran out first.
-fn train_until_due<E>(
-  edit trainer: Trainer,
-  source: fn(Int) -> Batch? fails E,
-  interval: Int,
-) -> Bool fails TrainingError | E {
-  proved require interval >= 1
-
-  claim if succeeds {
-    not trainer.log.ends_in_stall() and not trainer.has_diverged()
-  }
-
-  claim if succeeds and not result { not trainer.log.ends_in_skip_at_floor() }
-
-  saved = trainer.log.batch_count
-  loop {
-    first = trainer.log.batch_count
-    trainer.train(n => if should_pause(n, first, saved, interval) { none } else { source(n) })
-    if not should_pause(trainer.log.batch_count, first, saved, interval) { return true }
-    if not trainer.log.has_just_skipped_at_floor(1) { return false }
-  }
-}
-
-// Once the interval calls for a save, the training pauses after every step. `first` is how many
-// batches it had at the last pause, and `saved` is how many the checkpoint has.
-fn should_pause(batch_count: Int, first: Int, saved: Int, interval: Int) -> Bool {
-  proved require interval >= 1
-
-  batch_count > first and batch_count / interval > saved / interval
 }
 
 // A run that's stopped by a deadline or a cancel still has its work to save.

@@ -177,6 +177,32 @@ pub fn Trainer.train<E>(edit self, source: fn(Int) -> Batch? fails E) fails Trai
   // Even if it starts out stalled, it only reports that once it has tried the next batch.
   claim if @is_stalled() and not fetch failed _ { Trainer.step called or last fetch returned none }
 
+  _ = @train_until(source, _ => false)
+}
+
+// Why a trainer stopped training, if nothing failed.
+internal type Stop = source_ended | paused
+
+// Like `train`, but after each step it asks `should_pause` whether to stop there.
+internal fn Trainer.train_until<E>(
+  edit self,
+  source: fn(Int) -> Batch? fails E,
+  should_pause: pure fn(RunLog) -> Bool,
+) -> Stop fails TrainingError | E {
+  spec first = old @log.batch_count
+
+  // The claims on `train` cover the loop, and these cover a pause. It comes between two batches,
+  // changes nothing and hides no failure.
+  claim if succeeds { (result is :source_ended) == last fetch returned none }
+  claim if succeeds and result is :paused {
+    fetch.calls.size == Trainer.step.calls.size
+      and @log.batch_count == first + Trainer.step.calls.size
+  }
+
+  claim Trainer.step failed _ or @is_as_steps_left_it(old self)
+  claim fails == (fetch failed _ or Trainer.step failed _ or @has_diverged() or @is_stalled())
+
+  var stop = Stop.source_ended
   while fetch(source, @log.batch_count) is some(next) {
     invariant fetch.calls.size == Trainer.step.calls.size
     invariant @log.batch_count == first + Trainer.step.calls.size
@@ -186,12 +212,18 @@ pub fn Trainer.train<E>(edit self, source: fn(Int) -> Batch? fails E) fails Trai
     // No scale can mend an infinite weight, so there's no use in skipping all the other batches.
     if report.was_skipped and @has_diverged() { break }
     if @is_stalled() { break }
+    if should_pause(@log) {
+      stop = :paused
+      break
+    }
   }
 
   if @has_diverged() { fail TrainingError.diverged }
   if @is_stalled() {
     fail TrainingError.stalled(@log.batch_count - 1, @network, @log)
   }
+
+  stop
 }
 
 // A claim can't name a parameter's calls, so it names this function's.
