@@ -1,6 +1,10 @@
 import json
 import sim
 import system { FakeDisk }
+import ./src/samples {
+  Unreadable, big_batch, empty_batch, huge_batch, line, line_trainer, point, small_batch,
+  usual_trainer,
+}
 
 fn xor_network() -> Network {
   Network(Shape { channels: 2 }, [Layer.dense(8, :tanh), Layer.dense(2)], seed: 1)
@@ -45,15 +49,13 @@ test "with no batches, nothing changes" {
 }
 
 test "gradients that vanish at a scale of 1 start to count once the scale has grown" {
-  var network = Network(Shape { channels: 1 }, [Layer.dense(1)])
-  network.set_weights([0.0, 0.0])
-  batches = List.filled(100, Batch { inputs: [1.0], targets: :values([1e-9]) })
+  batches = List.filled(100, point(1.0, 1e-9))
   sgd = Optimizer.sgd(0.125)
 
-  fixed = train(network, n => batches.get(n), sgd, Scaling(1.0, ceiling: 1.0))
+  fixed = train(line(), n => batches.get(n), sgd, Scaling(1.0, ceiling: 1.0))
   expect fixed.network.weights == [0.0, 0.0]
 
-  dynamic = train(network, n => batches.get(n), sgd, Scaling(1.0, growth_interval: 2))
+  dynamic = train(line(), n => batches.get(n), sgd, Scaling(1.0, growth_interval: 2))
   expect dynamic.network.predict([1.0])[0].is_near(1e-9, 1e-13)
 }
 
@@ -80,8 +82,6 @@ test "a run asks for each batch once, in order, and ends as the same steps taken
   expect run.log == by_hand.log and run.network.weights == by_hand.network.weights
 }
 
-data Unreadable {}
-
 test "a trainer can carry on after a bad batch, or a failure of its source" {
   scaling = Scaling(1_048_576.0, growth_interval: 3)
   var trainer = Trainer(xor_network(), Optimizer.adam(0.05), scaling)
@@ -106,22 +106,7 @@ test "weights that grow to infinity are reported, even on the last step" {
   expect trainer.log.batch_count == min(batches.size, 2)
 }
 
-// One weight and one bias, which both start at zero.
-fn line() -> Network {
-  var network = Network(Shape { channels: 1 }, [Layer.dense(1)])
-  network.set_weights([0.0, 0.0])
-  network
-}
-
-// On the line, this one overflows at any scale from 1/2 up.
-fn big_batch() -> Batch { Batch { inputs: [20_000.0], targets: :values([5.0]) } }
-
-// This one overflows at any scale.
-fn huge_batch() -> Batch { Batch { inputs: [1.0], targets: :values([1e30]) } }
-
-fn small_batch() -> Batch { Batch { inputs: [1.0], targets: :values([1.0]) } }
-
-fn line_trainer() -> Trainer { Trainer(line(), Optimizer.sgd(0.25), Scaling(1.0)) }
+fn trainer_at_floor() -> Trainer { line_trainer(Optimizer.sgd(0.25), Scaling(1.0)) }
 
 test "a run stops at its 100th skip at the floor" {
   var last_asked = -1
@@ -161,9 +146,9 @@ test "an applied step restarts the row of skips, and a stall keeps its weights" 
 }
 
 test "a stall spans a trainer's stages, and lasts until a step is applied" {
-  var trainer = line_trainer()
+  var trainer = trainer_at_floor()
   for _ in 0..60 { _ = trainer.step(big_batch()) }
-  expect trainer.step(Batch { inputs: [], targets: :values([]) }) fails :empty
+  expect trainer.step(empty_batch()) fails :empty
   expect not trainer.is_stalled()
 
   expect trainer.train(_ => big_batch()) fails :stalled(99, _, _)
@@ -176,7 +161,7 @@ test "a stall spans a trainer's stages, and lasts until a step is applied" {
 }
 
 test "steps that are taken by hand go on through a stall, and their log still opens" {
-  var trainer = line_trainer()
+  var trainer = trainer_at_floor()
   for count in 1..=150 {
     expect trainer.step(big_batch()).was_skipped
     expect trainer.is_stalled() == (count >= 100)
@@ -186,7 +171,7 @@ test "steps that are taken by hand go on through a stall, and their log still op
 }
 
 test "a weight that isn't finite, a refused batch and a source's failure all come before a stall" {
-  var stalled = line_trainer(), diverged = Trainer(line(), Optimizer.sgd(3e38), Scaling(1.0))
+  var stalled = trainer_at_floor(), diverged = line_trainer(Optimizer.sgd(3e38), Scaling(1.0))
   _ = diverged.step(small_batch())
   for _ in 0..each(99, 100) { _ = diverged.step(big_batch()) }
   expect diverged.train(_ => big_batch()) fails :diverged
@@ -194,10 +179,7 @@ test "a weight that isn't finite, a refused batch and a source's failure all com
   expect diverged.train(_ => none) fails :diverged
 
   for _ in 0..100 { _ = stalled.step(big_batch()) }
-  expect stalled.train(_ => Batch { inputs: [], targets: :values([]) }) fails :bad_batch(
-    100,
-    :empty,
-  )
+  expect stalled.train(_ => empty_batch()) fails :bad_batch(100, :empty)
   expect stalled.train(_ => fail Unreadable {}) fails Unreadable {}
   expect stalled.is_stalled()
 }
@@ -222,7 +204,7 @@ test "a trainer stalls on 100 skips in a row at the floor, however its steps are
 ) {
   // At a learning rate of 0, the small batch is always applied, and the big one never is.
   scaling = Scaling(each(0.5, 2.0), floor: 0.5, ceiling: 4.0, growth_interval: each(1, 2))
-  var trainer = Trainer(line(), Optimizer.sgd(0.0), scaling), by_hand = copy trainer, row = 0
+  var trainer = line_trainer(Optimizer.sgd(0.0), scaling), by_hand = copy trainer, row = 0
   for stretch in stretches {
     batches = List.filled(stretch.skips.count, big_batch())
       + List.filled(Int(stretch.ends_clean), small_batch())
@@ -248,10 +230,6 @@ test "a trainer stalls on 100 skips in a row at the floor, however its steps are
 
     expect trainer.is_stalled() == (row >= 100) and trainer.log == by_hand.log
   }
-}
-
-fn usual_trainer() -> Trainer {
-  Trainer(line(), Optimizer.sgd(0.125, momentum: 0.5), Scaling(4.0, growth_interval: 3))
 }
 
 test "once the floor is lowered, overflows halve the scale as far as the new one" {
@@ -288,7 +266,7 @@ test "lowering the floor isn't a step, and a pending one can still be finished" 
 }
 
 test "a pending step that overflows is finished under the new floor" {
-  var trainer = line_trainer()
+  var trainer = trainer_at_floor()
   pending = trainer.begin_step(big_batch())
   _ = trainer.lower_floor(0.25) catch _ {}
   expect trainer.finish_step(pending).was_skipped and trainer.scaler.scale.value() == 0.5
@@ -337,7 +315,7 @@ test "a run whose floor is lowered agrees with the spec's words, and is replayed
   moves: Moves,
 ) {
   (sgd, scaling) = (Optimizer.sgd(1e-12), Scaling(2.0, floor: 2.0, growth_interval: 2))
-  var trainer = Trainer(line(), sgd, scaling), batches = List<Batch>()
+  var trainer = line_trainer(sgd, scaling), batches = List<Batch>()
   var scale = 2.0, floor = 2.0, clean = 0
   for move in moves {
     if move is :floor(exponent) {
@@ -370,7 +348,7 @@ test "a run whose floor is lowered agrees with the spec's words, and is replayed
   }
 
   log = json.decode<RunLog>(json.encode(trainer.log))
-  var replay = Trainer(line(), sgd, log.scaling)
+  var replay = line_trainer(sgd, log.scaling)
   for lowering in log.lowerings {
     while replay.log.batch_count < lowering.batch {
       _ = replay.step(batches[replay.log.batch_count])
@@ -432,7 +410,7 @@ fn cost_of_stall(edit trainer: Trainer) -> Int {
 }
 
 test "a stall costs no more after a long row of skips than after a short one" {
-  var trainer = line_trainer()
+  var trainer = trainer_at_floor()
   for _ in 0..100 { _ = trainer.step(big_batch()) }
   at_first = cost_of_stall(edit trainer)
   for _ in 0..900 { _ = trainer.step(big_batch()) }
@@ -443,7 +421,7 @@ test "whatever a trainer has been through, a stall allocates nothing but its lis
   moves: Moves,
   skips: u8,
 ) {
-  var trainer = Trainer(line(), Optimizer.sgd(1e-12), Scaling(2.0, floor: 2.0, growth_interval: 2))
+  var trainer = line_trainer(Optimizer.sgd(1e-12), Scaling(2.0, floor: 2.0, growth_interval: 2))
   for move in moves {
     match move {
       :floor(exponent) => trainer.lower_floor(2.0.powi(exponent)) catch :higher {}
@@ -461,8 +439,7 @@ test "whatever a trainer has been through, a stall allocates nothing but its lis
 test "a very low floor lets the scale sink until gradients vanish, and the run still succeeds" {
   (floor, learned, growth) =
     each((0.5.powi(48), F32(0), "2^-48 -> 2^-47"), (1.0, 0.5, "2^0 -> 2^1"))
-  batches = List.filled(60, Batch { inputs: [1e20], targets: :values([1e20]) })
-    + List.filled(2000, small_batch())
+  batches = List.filled(60, point(1e20, 1e20)) + List.filled(2000, small_batch())
 
   run = train(line(), n => batches.get(n), Optimizer.sgd(0.125), Scaling(1024.0, floor))
   expect run.network.weights == [learned, learned] and run.log.events.size == 61
@@ -480,7 +457,7 @@ test "a bad interval, a missing or empty checkpoint and a diverged run each say 
   expect message_of(() => open_trainer(folder.readable, "run"))
     == "the checkpoint is damaged, or isn't one"
 
-  var diverging = Trainer(line(), Optimizer.sgd(3e38), scaling)
+  var diverging = line_trainer(Optimizer.sgd(3e38), scaling)
   expect message_of(() => diverging.train(_ => small_batch()))
     == "a weight grew too large for an F32, so the learning rate is far too high"
   expect message_of(() => save(diverging, folder, "run"))

@@ -1,6 +1,7 @@
 import json
 import loss_scaling { BadBatch, Layer, Scaling, Shape }
 import sim
+import ../src/samples { big_batch, huge_batch, line, line_trainer, point, small_batch }
 
 const readme: [u8] = embed "../README.md"
 const recipes: [u8] = embed "recipes.stet"
@@ -12,7 +13,7 @@ fn sample_with(words: Str) -> Text {
       .first_where(block => { block.starts_with("stet\n") and block.contains(words) })
     else panic("README.md has no sample with {words}")
 
-  sample.lines()[1..].map(line => if line.is_empty() { "\n" } else { "  {line}\n" }).join("")
+  sample.lines()[1..].map(code => if code.is_empty() { "\n" } else { "  {code}\n" }).join("")
 }
 
 test "README.md shows the code that's tested here" {
@@ -62,22 +63,12 @@ test "nor of anything else that's large, wherever the stall comes and however lo
   rough.expect_no_copies(each(Optimizer.sgd(0.01), Optimizer.adam()))
 }
 
-// One weight and one bias, which both start at zero.
-fn line() -> Network {
-  var network = Network(Shape { channels: 1 }, [Layer.dense(1)])
-  network.set_weights([0.0, 0.0])
-  network
-}
-
-fn point(input: F32, target: F32) -> Batch { Batch { inputs: [input], targets: :values([target]) } }
-
 test "a run that went on after its stalls is replayed" {
   (big_count, floor, first_stall) = each((100, 1.0, 101), (150, 0.5, 102))
-  (small, sgd) = (point(1.0, 1.0), Optimizer.sgd(0.125))
-  batches =
-    List.filled(2, small) + List.filled(big_count, point(20_000.0, 5.0)) + List.filled(10, small)
+  (small, sgd) = (small_batch(), Optimizer.sgd(0.125))
+  batches = List.filled(2, small) + List.filled(big_count, big_batch()) + List.filled(10, small)
 
-  var trainer = Trainer(line(), sgd, Scaling(1.0)), stalls = List<Int>()
+  var trainer = line_trainer(sgd, Scaling(1.0)), stalls = List<Int>()
   trainer.train(n => batches[..2].get(n))
   trainer.lower_floor(floor)
   while trainer.log.batch_count < batches.size {
@@ -98,13 +89,13 @@ type Moves = List<Move> where it.size <= 6
 test "so is any run, however it went and wherever it ended" (moves: Moves, unused_batches: Bool) {
   // The second learning rate makes the run diverge.
   optimizer = Optimizer.sgd(each(0.125, 3e38), momentum: 0.5)
-  var trainer = Trainer(line(), optimizer, Scaling(2.0, floor: 2.0, growth_interval: 2))
+  var trainer = line_trainer(optimizer, Scaling(2.0, floor: 2.0, growth_interval: 2))
   var batches = List<Batch>()
   for move in moves {
     match move {
-      :good => batches.push(point(1.0, 1.0))
-      :few_skips(count) => batches.grow_by(count, point(1.0, 1e30))
-      :many_skips(count) => batches.grow_by(96 + count, point(1.0, 1e30))
+      :good => batches.push(small_batch())
+      :few_skips(count) => batches.grow_by(count, huge_batch())
+      :many_skips(count) => batches.grow_by(96 + count, huge_batch())
       :refused => expect trainer.step(point(F32.nan(), 1.0)) fails BadBatch(_)
       :lower(exponent) => trainer.lower_floor(2.0.powi(exponent)) catch :higher {}
     }
@@ -112,7 +103,7 @@ test "so is any run, however it went and wherever it ended" (moves: Moves, unuse
     for batch in batches[trainer.log.batch_count..] { _ = trainer.step(batch) }
   }
 
-  if unused_batches { batches.push(point(1.0, 1.0)) }
+  if unused_batches { batches.push(small_batch()) }
   replay = replayed(line(), optimizer, batches, json.decode<RunLog>(json.encode(trainer.log)))
   expect replay.log == trainer.log
   expect replay.network.weights.map(w => w.bits()) == trainer.network.weights.map(w => w.bits())

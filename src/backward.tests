@@ -133,7 +133,7 @@ fn cancelling_terms(count: Size) -> List<F16> {
 test "a sum of 16,384 terms is still one F32 sum, so that older runs replay" {
   deltas = cancelling_terms(16_384)
   var stored = gradients.zeros(2)
-  line = Stage(Layer.dense(1), Shape { channels: 1 }, 0)
+  line = samples.line().stages[0]
   store_gradients(line, List.filled(deltas.size, F32(1)), deltas, edit stored)
   expect stored == gradients.zeros(2)
 
@@ -145,7 +145,7 @@ test "a sum of 16,384 terms is still one F32 sum, so that older runs replay" {
 }
 
 test "an overflow shows wherever it is in a long sum, and so does a total that's too large" {
-  line = Stage(Layer.dense(1), Shape { channels: 1 }, 0)
+  line = samples.line().stages[0]
   inputs = List.filled(40_000, F32(1))
   var deltas = gradients.zeros(inputs.size), stored = gradients.zeros(2)
   if each(true, false) {
@@ -186,9 +186,7 @@ test "each gradient is the slope that nudging its weight shows" {
 }
 
 test "a gradient that vanishes in half precision survives when it's scaled" {
-  var network = Network(Shape { channels: 1 }, [Layer.dense(1)])
-  network.set_weights([0.0, 0.0])
-  batch = Batch { inputs: [1.0], targets: :values([F32(2).powi(-30)]) }
+  (network, batch) = (samples.line(), samples.point(1.0, F32(2).powi(-30)))
   expect stored_gradients(network, batch, 0)[0].to_f32() == 0.0
   expect stored_gradients(network, batch, 20)[0].to_f32() == -F32(2).powi(-9)
 }

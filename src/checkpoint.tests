@@ -4,7 +4,9 @@ import sim
 import system { FakeDisk }
 import tasks
 import ./optimizer { Moments, Optimizer }
-import ./samples { lowered_line, point, trained_line }
+import ./samples {
+  big_batch, line_trainer, lowered_line, point, small_batch, trained_line, usual_trainer,
+}
 import ./scaler { Scaling }
 
 with Fs, Disk, FileInfo, FileControl = FakeDisk.new()
@@ -30,7 +32,7 @@ test "an opened trainer goes on from where it was saved, and its network predict
   expect trainer.applied_steps == 2
   expect trainer.scaler.scale.value() == 4.0 and trainer.scaler.clean_steps == 2
 
-  _ = trainer.step(point(1.0, 1.0))
+  _ = trainer.step(small_batch())
   expect trainer.network.weights == [0.625, 0.625]
   expect trainer.log.events.map(event => "{event}") == ["batch 2: applied, scale 2^2 -> 2^3"]
   expect opened_network().predict([2.0]) == [1.5]
@@ -74,12 +76,12 @@ test "a checkpoint keeps a lowered floor, even after skips at the old one" {
   expect trainer.floor().value() == 0.25 and opened_network().weights == [0.0, 0.0]
   expect trainer.lower_floor(0.5) fails :higher
 
-  for _ in 0..3 { _ = trainer.step(point(20_000.0, 5.0)) }
+  for _ in 0..3 { _ = trainer.step(big_batch()) }
   expect trainer.network.weights == [24_992.0, 1.25]
 }
 
 test "a floor that's refused, or that's the same, changes no byte of a checkpoint" {
-  var trainer = trained_line(0)
+  var trainer = usual_trainer()
   before = saved(trainer)
   expect trainer.lower_floor(2.0) fails :higher
   expect saved(trainer) == before
@@ -119,14 +121,14 @@ test "a trainer that's saved after any number of batches ends as the unbroken on
 
 test "a pending step isn't saved, and can still be finished" {
   var trainer = trained_line(2)
-  pending = trainer.begin_step(point(1.0, 1.0))
+  pending = trainer.begin_step(small_batch())
   during = saved(trainer) catch _ { [] }
   _ = trainer.finish_step(pending)
   expect during == saved(trained_line(2)) and trainer == trained_line(3)
 }
 
 test "a diverged trainer isn't saved, and nothing is written" {
-  var trainer = Trainer(samples.line(), Optimizer.sgd(1e38), Scaling(1.0))
+  var trainer = line_trainer(Optimizer.sgd(1e38), Scaling(1.0))
   before = saved(trainer)
   changes = Fs.changes_tried
   _ = trainer.step(point(1.0, 5.0))
@@ -201,7 +203,7 @@ test "so it is if the power fails at any point of a save" {
 }
 
 test "a checkpoint opens whole while others save over it" {
-  _ = saved(trained_line(0))
+  _ = saved(usual_trainer())
   simulate(only: [], () => {
     _ = tasks.map_index(4, task => {
       if task < 2 {

@@ -3,7 +3,7 @@ import random
 import ./layer { Layer, Shape }
 import ./network { Network }
 import ./optimizer { Optimizer }
-import ./samples { SmallDesign }
+import ./samples { SmallDesign, huge_batch, line_trainer, small_batch }
 import ./scale { Scale }
 import ./scaler { Scaling }
 
@@ -69,10 +69,10 @@ test "so does one whose weights fill some blocks, or just fail to" {
 
 test "so does one whose floor has been every one that there is, with a skip at each" {
   highest = F64(Scale { exponent: scale.max_exponent }.value())
-  var trainer = Trainer(samples.line(), any_optimizer(), Scaling(highest, highest, highest))
+  var trainer = line_trainer(any_optimizer(), Scaling(highest, highest, highest))
   for exponent in reverse scale.min_exponent..scale.max_exponent {
     trainer.lower_floor(Scale { exponent }.value())
-    for _ in 0..2 { _ = trainer.step(samples.point(1.0, 1e30)) }
+    for _ in 0..2 { _ = trainer.step(huge_batch()) }
   }
 
   expect trainer.log.lowerings.size == 173 and trainer.log.events.size == 346
@@ -109,8 +109,8 @@ fn forged(header: [u8], values: [F32]) -> List<u8> {
 }
 
 fn adam_header(steps: Int) -> List<u8> {
-  var trainer = Trainer(samples.line(), Optimizer.adam(), Scaling(1.0))
-  for _ in 0..steps { _ = trainer.step(samples.point(1.0, 1.0)) }
+  var trainer = line_trainer(Optimizer.adam(), Scaling(1.0))
+  for _ in 0..steps { _ = trainer.step(small_batch()) }
   bytes.encode(Header.of(trainer))
 }
 
@@ -179,8 +179,8 @@ test "layers that can't be built, or that have more weights than the file, are r
 
 // The header of a run whose steps were all applied at the ceiling. It has the count three times.
 fn header_after(batches: Int) -> List<u8> {
-  var trainer = Trainer(samples.line(), Optimizer.adam(), Scaling(1.0, ceiling: 1.0))
-  for _ in 0..333 { _ = trainer.step(samples.point(1.0, 1.0)) }
+  var trainer = line_trainer(Optimizer.adam(), Scaling(1.0, ceiling: 1.0))
+  for _ in 0..333 { _ = trainer.step(small_batch()) }
   bytes.encode(Header.of(trainer)).replace(bytes.encode(333), bytes.encode(batches))
 }
 
@@ -192,7 +192,7 @@ test "a trainer whose counts could overflow is refused, and any other can take a
 
   Contents { header, weights, moments } = decoded(forged(header_after(max_batches), values))
   var trainer = Trainer.restore(header, weights, moments) else panic("it wasn't restored")
-  expect not trainer.step(samples.point(1.0, 1.0)).was_skipped and not trainer.has_diverged()
+  expect not trainer.step(small_batch()).was_skipped and not trainer.has_diverged()
 }
 
 test "a header with any byte changed, and its checksums mended, is refused or can be trained" (
@@ -217,7 +217,7 @@ test "a header with any byte changed, and its checksums mended, is refused or ca
     expect_round_trip(trainer, 4096)
 
     // A changed learning rate can be large enough to diverge.
-    _ = trainer.step(samples.point(1.0, 1.0))
+    _ = trainer.step(small_batch())
     if trainer.has_diverged() {
       expect decoded(encoded(trainer)) fails :damaged
     } else {

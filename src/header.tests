@@ -30,8 +30,8 @@ data ForgedLog {
 // Its third step doubled the scale, and its fourth was skipped.
 fn sample() -> Header {
   var trainer = samples.trained_line(3)
-  _ = trainer.step(samples.point(20_000.0, 5.0))
-  _ = trainer.step(samples.point(1.0, 1.0))
+  _ = trainer.step(samples.big_batch())
+  _ = trainer.step(samples.small_batch())
   Header.of(trainer)
 }
 
@@ -57,7 +57,7 @@ test "a step counter, a scale or a count of clean steps that disagrees with the 
 }
 
 test "so is a floor that does" {
-  lower = Scaling(4.0, floor: 0.25, growth_interval: 3)
+  lower = samples.usual_scaling(floor: 0.25)
   lowering = run_log.Lowering { batch: 5, floor: lower.floor }
   (in_scaler, in_log) = (each(false, true), each(false, true))
   is_read = is_read_after(forged => {

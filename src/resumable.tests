@@ -3,7 +3,10 @@ import sim
 import system { FakeDisk }
 import tasks
 import ./layer { Layer, Shape }
-import ./samples { line, lowered_line, point, trained_line }
+import ./samples {
+  Unreadable, big_batch, empty_batch, line, line_trainer, lowered_line, point, small_batch,
+  trained_line, usual_optimizer, usual_scaling, usual_trainer,
+}
 
 with Fs, Disk, FileInfo, FileControl = FakeDisk.new()
 
@@ -17,11 +20,7 @@ data Plan {
 }
 
 fn usual() -> Plan {
-  Plan {
-    network: line(),
-    optimizer: Optimizer.sgd(0.125, momentum: 0.5),
-    scaling: Scaling(4.0, growth_interval: 3),
-  }
+  Plan { network: line(), optimizer: usual_optimizer(), scaling: usual_scaling() }
 }
 
 fn plain_sgd(learning_rate: F32, interval: Int) -> Plan {
@@ -32,29 +31,35 @@ fn Plan.run<E>(self, source: fn(Int) -> Batch? fails E) -> Trainer {
   train(@network, source, @optimizer, @scaling, grants.fake_folder(), @name, @interval)
 }
 
+// Also adds the number of each batch that the run asks for to `asked`.
+fn Plan.run_noting<E>(self, edit asked: List<Int>, source: fn(Int) -> Batch? fails E) -> Trainer {
+  @run(number => {
+    asked.push(number)
+    source(number)
+  })
+}
+
 fn saved() -> Trainer {
   checkpoint.open_trainer(grants.fake_folder().readable, "run")
 }
 
-fn small() -> Batch { point(1.0, 1.0) }
-
-fn big() -> Batch { point(20_000.0, 5.0) }
-
-fn empty() -> Batch { Batch { inputs: [], targets: :values([]) } }
-
-fn small_batches(number: Int) -> Batch? {
-  if number < 25 { small() } else { none }
+fn small_batches(number: Int, count: Int) -> Batch? {
+  if number < count { small_batch() } else { none }
 }
 
-fn never_asked(number: Int) -> Batch? { panic("it asked for batch {number}") }
+fn big_batches(number: Int, count: Int) -> Batch? {
+  if number < count { big_batch() } else { none }
+}
 
-data Unreadable {}
+fn usual_source(number: Int) -> Batch? { small_batches(number, 25) }
+
+fn never_asked(number: Int) -> Batch? { panic("it asked for batch {number}") }
 
 test "a run saves before its first batch, at each multiple of its interval, and at its end" {
   plan = Plan { ..usual(), interval: each(1, 7, 25, Int.max_value()) }
   ended = plan.run(number => {
     expect saved().log.batch_count == number - number % plan.interval
-    if number % 4 == 2 { big() } else { small_batches(number) }
+    if number % 4 == 2 { big_batch() } else { usual_source(number) }
   })
 
   expect saved() == ended and ended.log.batch_count == 25 and ended.applied_steps == 19
@@ -64,7 +69,7 @@ test "a run that was killed goes on from its last checkpoint, and ends as the un
   var at_the_kill = List<u8>()
   _ = usual().run(number => {
     if number == 17 { at_the_kill = copy Fs.files["run"] }
-    small_batches(number)
+    usual_source(number)
   })
 
   Fs.files["run"] = at_the_kill
@@ -72,20 +77,16 @@ test "a run that was killed goes on from its last checkpoint, and ends as the un
 
   for first in [10, 25] {
     var asked = List<Int>()
-    ended = usual().run(number => {
-      asked.push(number)
-      small_batches(number)
-    })
-
+    ended = usual().run_noting(edit asked, usual_source)
     expect asked == List.filled_by(26 - first, i => first + i) and ended == trained_line(25)
   }
 }
 
 test "a source's failure and a refused batch end a run as ever, and it saves first" {
   if each(true, false) {
-    expect usual().run(n => if n < 17 { small() } else { fail Unreadable {} }) fails Unreadable {}
+    expect usual().run(n => small_batches(n, 17) else fail Unreadable {}) fails Unreadable {}
   } else {
-    expect usual().run(n => if n < 17 { small() } else { empty() }) fails :bad_batch(17, :empty)
+    expect usual().run(n => small_batches(n, 17) else empty_batch()) fails :bad_batch(17, :empty)
   }
 
   expect saved() == trained_line(17)
@@ -93,22 +94,22 @@ test "a source's failure and a refused batch end a run as ever, and it saves fir
 
 test "a run goes on from a checkpoint that was saved by hand" {
   checkpoint.save(trained_line(2), grants.fake_folder(), "run")
-  expect usual().run(n => if n < 2 { never_asked(n) } else { small_batches(n) }) == trained_line(25)
+  expect usual().run(n => if n < 2 { never_asked(n) } else { usual_source(n) }) == trained_line(25)
 }
 
 test "a row of skips counts across restarts, and a saved stall is resumed at its next batch" {
   plan = plain_sgd(0.25, interval: each(7, 1, 100))
-  expect plan.run(n => if n < 60 { big() } else { none }) succeeds
-  expect plan.run(_ => big()) fails :stalled(99, _, _)
+  expect plan.run(n => big_batches(n, 60)) succeeds
+  expect plan.run(_ => big_batch()) fails :stalled(99, _, _)
 
   var by_hand = saved()
-  expect by_hand.train(_ => big()) fails :stalled(99, _, _)
+  expect by_hand.train(_ => big_batch()) fails :stalled(99, _, _)
   checkpoint.save(by_hand, grants.fake_folder(), "run")
   expect saved().is_stalled() and saved().log.batch_count == 100
-  expect plan.run(_ => big()) fails :stalled(100, _, _)
+  expect plan.run(_ => big_batch()) fails :stalled(100, _, _)
   expect plan.run(_ => none) fails :stalled(99, _, _)
 
-  ended = plan.run(n => if n == 100 { small() } else { none })
+  ended = plan.run(n => if n == 100 { small_batch() } else { none })
   expect ended.network.weights == [0.5, 0.5] and ended.log.batch_count == 101
 }
 
@@ -128,8 +129,8 @@ fn Ending.batch(self) -> Batch? {
   match self {
     :runs_out => none
     :source_fails => fail Unreadable {}
-    :refused_batch => empty()
-    :goes_on => big()
+    :refused_batch => empty_batch()
+    :goes_on => big_batch()
   }
 }
 
@@ -143,15 +144,14 @@ test "so does a save that can't be written, which gives back the weights and the
   (ending, interval) =
     each((each(Ending.runs_out, :source_fails, :refused_batch), each(5, 1000)), (Ending.goes_on, 5))
 
-  var last_asked = -1
-  _ = plain_sgd(0.25, interval).run(number => {
-    last_asked = number
+  var asked = List<Int>()
+  _ = plain_sgd(0.25, interval).run_noting(edit asked, number => {
     if number == 1 { Fs.free_bytes = 0 }
-    if number < 3 or number == 6 { small() } else { ending.batch() }
+    if number < 3 or number == 6 { small_batch() } else { ending.batch() }
   }) catch CheckpointError.not_saved(reason, network, log) {
     // A run that goes on stops at the applied step that its save was waiting for.
     batch_count = if ending is :goes_on { 7 } else { 3 }
-    expect log.batch_count == batch_count and last_asked == max(batch_count - 1, 3)
+    expect log.batch_count == batch_count and asked.last() == max(batch_count - 1, 3)
     expect reason.reason == :full and network.weights == [0.5, 0.5]
     expect saved().log.batch_count == 0
     return
@@ -163,17 +163,17 @@ test "so does a save that can't be written, which gives back the weights and the
 test "a run that stalls tries no save, so a full disk doesn't hide the stall" {
   expect plain_sgd(0.25, interval: each(5, 1000)).run(number => {
     if number == 1 { Fs.free_bytes = 0 }
-    if number < 3 { small() } else { big() }
+    if number < 3 { small_batch() } else { big_batch() }
   }) fails :stalled(102, _, _)
 
   expect saved().log.batch_count == 0
 }
 
 test "another trainer's stall in the source is the source's failure, so the run saves" {
-  var other = trained_line(0)
+  var other = usual_trainer()
   _ = usual().run(number => {
-    if number == 17 { other.train(_ => big()) }
-    small()
+    if number == 17 { other.train(_ => big_batch()) }
+    small_batch()
   }) catch _ {}
 
   expect other.is_stalled() and saved() == trained_line(17)
@@ -196,7 +196,7 @@ fn expect_refusal(plan: Plan, reason: CheckpointError) {
 }
 
 test "another run's checkpoint is refused for the first thing that differs" {
-  ended = usual().run(small_batches)
+  ended = usual().run(usual_source)
   (changes_all, difference) = (each(false, true), each(Difference.all))
   var plan = usual()
   for change in Difference.all {
@@ -211,16 +211,10 @@ test "another run's checkpoint is refused for the first thing that differs" {
   }
 
   expect_refusal(plan, :another_run(difference))
-  expect Plan { ..usual(), interval: 3 }.run(small_batches) == ended
+  expect Plan { ..usual(), interval: 3 }.run(usual_source) == ended
 }
 
-fn with_floor(floor: F64) -> Plan {
-  Plan { ..usual(), scaling: Scaling(4.0, floor, growth_interval: 3) }
-}
-
-fn big_batches(number: Int, count: Int) -> Batch? {
-  if number < count { big() } else { none }
-}
+fn with_floor(floor: F64) -> Plan { Plan { ..usual(), scaling: usual_scaling(floor) } }
 
 test "a run with a lower floor goes on from the checkpoint, and then a higher one is refused" {
   _ = usual().run(n => big_batches(n, 2))
@@ -230,11 +224,7 @@ test "a run with a lower floor goes on from the checkpoint, and then a higher on
 
   for first in [2, 5] {
     var asked = List<Int>()
-    ended = with_floor(0.25).run(number => {
-      asked.push(number)
-      big_batches(number, 5)
-    })
-
+    ended = with_floor(0.25).run_noting(edit asked, n => big_batches(n, 5))
     expect asked == List.filled_by(6 - first, i => first + i)
     expect ended == by_hand and saved() == by_hand
   }
@@ -262,10 +252,10 @@ test "a lower floor excuses no other difference" {
 }
 
 test "a stalled run goes on with a lower floor, which it saves before it asks for a batch" {
-  var by_hand = trained_line(0)
-  expect by_hand.train(_ => big()) fails :stalled(101, _, _)
+  var by_hand = usual_trainer()
+  expect by_hand.train(_ => big_batch()) fails :stalled(101, _, _)
   checkpoint.save(by_hand, grants.fake_folder(), "run")
-  expect with_floor(0.5).run(_ => big()) fails :stalled(202, _, _)
+  expect with_floor(0.5).run(_ => big_batch()) fails :stalled(202, _, _)
 
   ended = with_floor(0.25).run(number => {
     expect number >= 102 and saved().floor().value() == 0.25
@@ -277,7 +267,7 @@ test "a stalled run goes on with a lower floor, which it saves before it asks fo
 }
 
 test "a lower floor that can't be saved stops the run, and leaves the checkpoint" {
-  before = usual().run(small_batches)
+  before = usual().run(usual_source)
   Fs.free_bytes = 0
   expect with_floor(0.25).run(never_asked) fails :not_saved(_, _, _)
   expect saved() == before
@@ -315,7 +305,7 @@ fn short_run() -> Trainer {
     // It never goes back past a checkpoint that it had gone on from.
     expect not Progress.has_asked_for(number - number % 2 + 2)
     Progress.note(number)
-    [small(), big(), small()].get(number)
+    [small_batch(), big_batch(), small_batch()].get(number)
   })
 }
 
@@ -334,7 +324,7 @@ Asked is Progress {
 
 fn expect_short_run_to_recover() {
   var unbroken = trained_line(1)
-  for batch in [big(), small()] { _ = unbroken.step(batch) }
+  for batch in [big_batch(), small_batch()] { _ = unbroken.step(batch) }
   expect short_run() == unbroken and saved() == unbroken
 }
 
@@ -395,9 +385,8 @@ test "a run that blows up and stalls leaves its good checkpoint, and goes on fro
   plan = from_scale(1024.0, interval: each(1000, 50))
   for first in [0, 1000] {
     var asked = List<Int>()
-    _ = plan.run(number => {
-      asked.push(number)
-      if number < 1000 { small() } else { steep() }
+    _ = plan.run_noting(edit asked, number => {
+      if number < 1000 { small_batch() } else { steep() }
     }) catch TrainingError.stalled(number, network, log) {
       expect number == 1112 and network.weights == [-6354.0, -634.84375] and log.batch_count == 1113
       expect saved().log.batch_count == 1000 and saved().network.weights == [0.5, 0.5]
@@ -408,12 +397,12 @@ test "a run that blows up and stalls leaves its good checkpoint, and goes on fro
     panic("the run succeeded")
   }
 
-  mended = plan.run(n => if n < 1500 { small() } else { none })
+  mended = plan.run(n => small_batches(n, 1500))
   expect mended.network.weights == [0.5, 0.5] and mended.log.events.is_empty()
 }
 
 fn five_big_ones(number: Int) -> Batch? {
-  if 8 <= number <= 12 { big() } else { small_batches(number) }
+  if 8 <= number <= 12 { big_batch() } else { usual_source(number) }
 }
 
 test "a save that's due after a skip at the floor waits for an applied step" {
@@ -438,15 +427,12 @@ test "a stall writes nothing, and a lower floor goes on from the checkpoint befo
   expect saved().log.batch_count == 60
 
   (file, changes) = (copy Fs.files["run"], Fs.changes_tried)
-  expect plan.run(_ => big()) fails :stalled(99, _, _)
+  expect plan.run(_ => big_batch()) fails :stalled(99, _, _)
   expect Fs.files["run"] == file and Fs.changes_tried == changes
 
   var asked = List<Int>()
-  ended = Plan { ..plan, scaling: Scaling(1.0, floor: 0.25) }.run(number => {
-    asked.push(number)
-    big_batches(number, 63)
-  })
-
+  lower = Plan { ..plan, scaling: Scaling(1.0, floor: 0.25) }
+  ended = lower.run_noting(edit asked, n => big_batches(n, 63))
   expect asked[0] == 60 and ended.network.weights == [24_992.0, 1.25]
 }
 
@@ -465,10 +451,10 @@ test "at every batch and every ending, the checkpoint is the one that the rules 
 ) {
   // At a learning rate of 0, the small batch is always applied, and the big one never is.
   scaling = Scaling(each(1.0, 4.0), ceiling: 4.0, growth_interval: 2)
-  var expected = Trainer(line(), Optimizer.sgd(0.0), scaling)
+  var expected = line_trainer(Optimizer.sgd(0.0), scaling)
   for session in sessions {
     batches = session.stretches.flat_map(stretch => {
-      List.filled(stretch.count, if stretch.overflows { big() } else { small() })
+      List.filled(stretch.count, if stretch.overflows { big_batch() } else { small_batch() })
     })
 
     var by_hand = copy expected, is_waiting = false, asked = 0
@@ -510,7 +496,7 @@ test "a run that's stopped by a deadline or a cancel saves every batch that it w
     _ = from_scale(1024.0, interval: 1000).run(_ => {
       if tasks.sleep(10ms) is :woke {
         given += 1
-        return small()
+        return small_batch()
       }
 
       if source_fails { fail Unreadable {} }
@@ -535,7 +521,7 @@ fn Job.checkpoints(self) -> List<Trainer> {
   _ = Plan { ..usual(), interval: @interval }.run(number => {
     if number == min(@waits_at, @count) { _ = tasks.sleep(2s) }
     held.push(as_cleanup(saved))
-    if number < @count { small() } else { @ending.batch() }
+    if number < @count { small_batch() } else { @ending.batch() }
   }) catch _ {}
 
   held + [as_cleanup(saved)]
@@ -549,7 +535,7 @@ test "a run can save until 5 s after it was interrupted, and no later" {
   (interruption, overrun) = (each(Interruption.all), each(4900ms, 5100ms))
   was_saved = interruption.after(1s, () => {
     _ = usual().run(number => {
-      if number < 3 { return small() }
+      if number < 3 { return small_batch() }
       _ = tasks.uncanceled(1m, () => tasks.sleep(1s + overrun))
       none
     }) catch CheckpointError.not_saved(_, _, _) {
@@ -563,14 +549,14 @@ test "a run can save until 5 s after it was interrupted, and no later" {
 }
 
 test "a run that starts past its deadline still saves" {
-  ended = tasks.limit_waits(0s, () => usual().run(small_batches))
+  ended = tasks.limit_waits(0s, () => usual().run(usual_source))
   expect ended == trained_line(25) and saved() == ended
 }
 
 // Leaves a checkpoint of two small batches by plain SGD, and returns that run's plan.
 fn save_two_batches() -> Plan {
   plan = from_scale(4.0, interval: 4)
-  expect plan.run(n => if n < 2 { small() } else { none }).network.weights == [0.375, 0.375]
+  expect plan.run(n => small_batches(n, 2)).network.weights == [0.375, 0.375]
   plan
 }
 
@@ -579,10 +565,8 @@ test "a run resumes through a link, but fails at its first save" {
   file_details.make_symlink("run", "link")
 
   var asked = List<Int>()
-  _ = plan.run(number => {
-    asked.push(number)
-    if number < 10 { small() } else { none }
-  }) catch CheckpointError.not_saved(_, network, log) {
+  _ = plan.run_noting(edit asked, n => small_batches(n, 10)) catch failure {
+    :not_saved(_, network, log) = failure else panic("{failure}")
     expect asked == [2, 3] and network.weights == [0.46875, 0.46875] and log.batch_count == 4
     expect file_details.link_target("link") == "run".bytes and saved().log.batch_count == 2
     return
@@ -601,7 +585,7 @@ test "a starting weight or a momentum of -0 makes it another run" {
 test "a save by hand only outlasts a deadline inside `as_cleanup`" {
   _ = save_two_batches()
   var trainer = saved()
-  _ = trainer.step(small())
+  _ = trainer.step(small_batch())
 
   folder = grants.fake_folder()
   expect tasks.limit_waits(0s, () => checkpoint.save(trainer, folder, "run")) fails :not_written(_)

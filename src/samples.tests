@@ -1,4 +1,4 @@
-// Networks and numbers for tests to try.
+// Networks, batches and trainers for tests to try.
 import random
 import ./batch { Batch }
 import ./layer { Activation, Layer, Shape, Window }
@@ -107,17 +107,39 @@ pub fn point(input: F32, target: F32) -> Batch {
   Batch { inputs: [input], targets: :values([target]) }
 }
 
-// The line, with SGD and momentum, after some steps toward the point (1, 1).
+pub fn small_batch() -> Batch { point(1.0, 1.0) }
+
+// On the line as it starts, this one overflows at any scale from 1/2 up.
+pub fn big_batch() -> Batch { point(20_000.0, 5.0) }
+
+// This one overflows at any scale.
+pub fn huge_batch() -> Batch { point(1.0, 1e30) }
+
+pub fn empty_batch() -> Batch { Batch { inputs: [], targets: :values([]) } }
+
+// A failure for a batch source to give.
+pub data Unreadable {}
+
+pub fn line_trainer(optimizer: Optimizer, scaling: Scaling) -> Trainer {
+  Trainer(line(), optimizer, scaling)
+}
+
+// The settings of most tests. They keep a moment, and soon double the scale.
+pub fn usual_optimizer() -> Optimizer { Optimizer.sgd(0.125, momentum: 0.5) }
+pub fn usual_scaling(floor: F64 = 1.0) -> Scaling { Scaling(4.0, floor, growth_interval: 3) }
+pub fn usual_trainer() -> Trainer { line_trainer(usual_optimizer(), usual_scaling()) }
+
+// The usual trainer, after some small batches.
 pub fn trained_line(steps: Int) -> Trainer {
-  var trainer = Trainer(line(), Optimizer.sgd(0.125, 0.5), Scaling(4.0, growth_interval: 3))
-  for _ in 0..steps { _ = trainer.step(point(1.0, 1.0)) }
+  var trainer = usual_trainer()
+  for _ in 0..steps { _ = trainer.step(small_batch()) }
   trainer
 }
 
-// The same trainer, whose floor was lowered to 1/4 after some steps that overflowed.
+// The usual trainer, whose floor was lowered to 1/4 after some steps that overflowed.
 pub fn lowered_line(skips: Int) -> Trainer {
-  var trainer = trained_line(0)
-  for _ in 0..skips { _ = trainer.step(point(20_000.0, 5.0)) }
+  var trainer = usual_trainer()
+  for _ in 0..skips { _ = trainer.step(big_batch()) }
   trainer.lower_floor(0.25)
   trainer
 }

@@ -3,16 +3,7 @@ import sim
 import tasks
 import ./layer { Activation, Layer, Shape }
 import ./plain { PlainNetwork }
-import ./samples { SmallDesign }
-
-// One weight and one bias, which both start at zero.
-fn line_trainer(optimizer: Optimizer, scaling: Scaling) -> Trainer {
-  var network = Network(Shape { channels: 1 }, [Layer.dense(1)])
-  network.set_weights([0.0, 0.0])
-  Trainer(network, optimizer, scaling)
-}
-
-fn point(input: F32, target: F32) -> Batch { Batch { inputs: [input], targets: :values([target]) } }
+import ./samples { SmallDesign, line, line_trainer, point, small_batch }
 
 test "a step stores scaled half floats, and applies them unscaled" {
   var trainer = line_trainer(Optimizer.sgd(0.25), Scaling(1024.0))
@@ -38,7 +29,7 @@ test "a gradient that rounds to 65,504 is applied, and the next one up is skippe
 test "a skipped step leaves no trace on the steps after it" {
   optimizer = each(Optimizer.adam(0.125), Optimizer.sgd(0.125, momentum: 0.5))
   var calm = line_trainer(optimizer, Scaling(64.0)), upset = line_trainer(optimizer, Scaling(64.0))
-  for batch in [point(1.0, 1.0), point(2.0, -1.0), point(-1.0, 3.0)] {
+  for batch in [small_batch(), point(2.0, -1.0), point(-1.0, 3.0)] {
     expect not calm.step(batch).was_skipped and not upset.step(batch).was_skipped
     expect upset.step(point(1.0, 1e6)).was_skipped
     expect upset.network.weights == calm.network.weights and upset.moments == calm.moments
@@ -67,26 +58,23 @@ test "a step that another has overtaken is never applied" {
   sim.allow_panics(1)
   expect tasks.isolated(() => {
     var trainer = line_trainer(Optimizer.adam(), Scaling(64.0))
-    overtaken = trainer.begin_step(point(1.0, 1.0))
+    overtaken = trainer.begin_step(small_batch())
     _ = trainer.step(point(2.0, 1.0)) catch _ {}
     trainer.finish_step(overtaken)
   }) fails tasks.StopReport { .. }
 }
 
-fn trainer_of(take network: Network, weights: [F32]) -> Trainer {
-  network.set_weights(weights)
-  Trainer(network, Optimizer.sgd(0.25), Scaling(64.0))
-}
-
 test "a step is never applied to another trainer's weights, or to other layers" {
   (activation, weight) = each((Activation.identity, F32(1)), (:identity, 1e-45), (:tanh, 0.0))
-  first = trainer_of(Network(Shape { channels: 1 }, [Layer.dense(1)]), [0.0, 0.0])
-  other = trainer_of(Network(Shape { channels: 1 }, [Layer.dense(1, activation)]), [weight, 0.0])
+  var network = line(activation)
+  network.set_weights([weight, 0.0])
+  first = line_trainer(Optimizer.sgd(0.25), Scaling(64.0))
+  other = Trainer(network, Optimizer.sgd(0.25), Scaling(64.0))
 
   sim.allow_panics(1)
   expect tasks.isolated(() => {
     var second = copy other
-    second.finish_step(first.begin_step(point(1.0, 1.0)))
+    second.finish_step(first.begin_step(small_batch()))
   }) fails tasks.StopReport { .. }
 }
 
@@ -95,8 +83,8 @@ test "a copy of a trainer can finish its step, until they've taken different one
   _ = twin.finish_step(trainer.begin_step(point(3.0, 1.0)))
   expect twin.network.weights == [1.5, 0.5] and trainer.network.weights == [0.0, 0.0]
 
-  _ = trainer.step(point(1.0, 1.0))
-  pending = trainer.begin_step(point(1.0, 1.0))
+  _ = trainer.step(small_batch())
+  pending = trainer.begin_step(small_batch())
   can_finish = (trainer.can_finish(pending), twin.can_finish(pending))
   _ = trainer.finish_step(pending)
   expect can_finish == (true, false)
@@ -110,7 +98,7 @@ test "a trainer whose weights aren't numbers still finishes its own step" {
   })
 
   expect trainer.network.weights[0].is_nan()
-  expect trainer.finish_step(trainer.begin_step(point(1.0, 1.0))).was_skipped
+  expect trainer.finish_step(trainer.begin_step(small_batch())).was_skipped
 }
 
 // How much larger than usual a batch's targets are.
@@ -186,7 +174,7 @@ test "networks that only differ in how they were described are equal, and share 
 
 test "a tanh turns a sum that overflows into 1 or -1, and the step is applied" {
   sign: F32 = each(1.0, -1.0)
-  var network = samples.line(:tanh)
+  var network = line(:tanh)
   network.set_weights([1e30, 0.0])
   expect network.predict([sign * 1e30]) == [sign]
 
@@ -197,7 +185,7 @@ test "a tanh turns a sum that overflows into 1 or -1, and the step is applied" {
 
 test "batches may differ in size, and each step is of its own batch's mean" {
   var trainer = line_trainer(Optimizer.sgd(0.125), Scaling(4.0))
-  expect trainer.step(point(1.0, 1.0)).loss == 1.0 and trainer.network.weights == [0.25, 0.25]
+  expect trainer.step(small_batch()).loss == 1.0 and trainer.network.weights == [0.25, 0.25]
 
   four = Batch { inputs: [1.0, 2.0, 3.0, 4.0], targets: :values([1.0, 0.0, 1.0, 0.0]) }
   expect trainer.step(four).loss == 0.59375 and trainer.network.weights == [-0.125, 0.15625]
