@@ -1,6 +1,7 @@
 import json
 import sim
 import system { FakeDisk }
+import ./demo/recipes
 import ./src/samples {
   Unreadable, big_batch, empty_batch, huge_batch, line, line_trainer, point, small_batch,
   usual_trainer,
@@ -23,12 +24,41 @@ fn xor_run(batches: Int, scaling: Scaling) -> Run {
   )
 }
 
+fn trainer_at_floor() -> Trainer { line_trainer(Optimizer.sgd(0.25), Scaling(1.0)) }
+
+type FloorExponent = Int where -6 <= it <= 3
+type Move = small | big | huge | floor(FloorExponent)
+type Moves = List<Move> where it.size <= 40
+
+// Whole runs.
+
 test "a run that starts with too large a scale backs off, learns, and grows the scale again" {
   run = xor_run(200, Scaling(16_777_216.0, growth_interval: 20))
   scores = run.network.predict(xor_batch().inputs)
   expect scores.chunks(2).map(pair => pair[1] > pair[0]) == [false, true, true, false]
   expect "{run.log.events[0]}" == "batch 0: skipped, scale 2^24 -> 2^23"
   expect run.log.events.any(event => not event.was_skipped) and run.log.batch_count == 200
+}
+
+test "a run with no batches changes nothing" {
+  run = xor_run(0, Scaling(8.0))
+  expect run.network.weights == xor_network().weights and run.log.events.is_empty()
+}
+
+test "a run asks for each batch once, in order, and ends as the same steps taken by hand do" {
+  targets: List<F32> = [1.0, 1e9, -2.0, 0.5, 1e9, 1e9, 3.0, -1.0]
+  batches = targets.map(y => Batch { inputs: [1.0, y / 4.0], targets: :values([y, -y]) })
+  scaling = Scaling(64.0, growth_interval: 2)
+  var by_hand = Trainer(xor_network(), Optimizer.adam(0.05), scaling), asked = List<Int>()
+  for batch in batches { _ = by_hand.step(batch) }
+
+  run = train(xor_network(), number => {
+    asked.push(number)
+    batches.get(asked.size - 1)
+  }, Optimizer.adam(0.05), scaling)
+
+  expect asked == [0, 1, 2, 3, 4, 5, 6, 7, 8] and by_hand.applied_steps == 5
+  expect run.log == by_hand.log and run.network.weights == by_hand.network.weights
 }
 
 test "a run is replayed from its saved log, and compared" {
@@ -41,11 +71,6 @@ test "a run is replayed from its saved log, and compared" {
   first_growth = run.log.events.first_where(event => not event.was_skipped)?.batch
   slower = xor_run(60, Scaling(1_048_576.0, growth_interval: 8))
   expect first_growth is not none and slower.log.first_difference(saved) == first_growth
-}
-
-test "with no batches, nothing changes" {
-  run = xor_run(0, Scaling(8.0))
-  expect run.network.weights == xor_network().weights and run.log.events.is_empty()
 }
 
 test "gradients that vanish at a scale of 1 start to count once the scale has grown" {
@@ -64,22 +89,6 @@ test "a run that overflows a few times at the floor goes on, and logs every skip
   run = train(xor_network(), n => batches.get(n), Optimizer.adam(), Scaling(4.0))
   expect run.network.weights == xor_network().weights
   expect run.log.events.map(event => event.after.value()) == [2.0, 1.0, 1.0, 1.0]
-}
-
-test "a run asks for each batch once, in order, and ends as the same steps taken by hand do" {
-  targets: List<F32> = [1.0, 1e9, -2.0, 0.5, 1e9, 1e9, 3.0, -1.0]
-  batches = targets.map(y => Batch { inputs: [1.0, y / 4.0], targets: :values([y, -y]) })
-  scaling = Scaling(64.0, growth_interval: 2)
-  var by_hand = Trainer(xor_network(), Optimizer.adam(0.05), scaling), asked = List<Int>()
-  for batch in batches { _ = by_hand.step(batch) }
-
-  run = train(xor_network(), number => {
-    asked.push(number)
-    batches.get(asked.size - 1)
-  }, Optimizer.adam(0.05), scaling)
-
-  expect asked == [0, 1, 2, 3, 4, 5, 6, 7, 8] and by_hand.applied_steps == 5
-  expect run.log == by_hand.log and run.network.weights == by_hand.network.weights
 }
 
 test "a trainer can carry on after a bad batch, or a failure of its source" {
@@ -106,7 +115,29 @@ test "weights that grow to infinity are reported, even on the last step" {
   expect trainer.log.batch_count == min(batches.size, 2)
 }
 
-fn trainer_at_floor() -> Trainer { line_trainer(Optimizer.sgd(0.25), Scaling(1.0)) }
+test "a run with checkpoints returns what `train` does, and what it saves can be opened"
+    with Fs, Disk, FileInfo, FileControl = FakeDisk.new() {
+  (folder, adam) = (grants.fake_folder(), Optimizer.adam(0.05))
+  scaling = Scaling(1_048_576.0, growth_interval: 7)
+  for count in [13, 30] {
+    batches = List.filled(count, xor_batch())
+    run = train_with_checkpoints(
+      xor_network(),
+      n => batches.get(n),
+      adam,
+      scaling,
+      folder,
+      "xor",
+      5,
+    )
+    expect run == xor_run(count, scaling)
+
+    save(open_trainer(folder.readable, "xor"), folder, "copy")
+    expect open_network(folder.readable, "copy") == run.network
+  }
+}
+
+// Stalls.
 
 test "a run stops at its 100th skip at the floor" {
   var last_asked = -1
@@ -123,7 +154,7 @@ test "a run stops at its 100th skip at the floor" {
   panic("the run succeeded")
 }
 
-test "a run with one skip fewer succeeds" {
+test "a run that ends after 99 skips at the floor succeeds" {
   batches = List.filled(115, big_batch())
   expect train(line(), n => batches.get(n), Optimizer.adam(), Scaling(65_536.0)) succeeds
 }
@@ -184,6 +215,18 @@ test "a weight that isn't finite, a refused batch and a source's failure all com
   expect stalled.is_stalled()
 }
 
+test "a stall keeps its own weights and log while its trainer goes on" {
+  var trainer = usual_trainer()
+  batches = List.filled(105, big_batch())
+  trainer.train(n => batches.get(n)) catch :stalled(_, network, log) {
+    trainer.lower_floor(trainer.floor().value() / 16.0)
+    trainer.train(n => batches.get(n))
+    expect network.weights == [0.0, 0.0] and log.events.size == 102 and log.lowerings.is_empty()
+  }
+
+  expect trainer.network.weights == [24_992.0, 1.25] and trainer.floor().exponent == -4
+}
+
 // Some batches that overflow, and then perhaps one that doesn't. Many add up to about 100.
 data Stretch { skips: Skips, ends_clean: Bool, way: Way }
 
@@ -231,6 +274,40 @@ test "a trainer stalls on 100 skips in a row at the floor, however its steps are
     expect trainer.is_stalled() == (row >= 100) and trainer.log == by_hand.log
   }
 }
+
+// How many bytes it takes to report that a trainer is still stalled.
+fn cost_of_stall(edit trainer: Trainer) -> Int {
+  sim.bytes_allocated(() => trainer.train(_ => none) catch :stalled(_, _, _) {})
+}
+
+test "a stall costs no more after a long row of skips than after a short one" {
+  var trainer = trainer_at_floor()
+  for _ in 0..100 { _ = trainer.step(big_batch()) }
+  at_first = cost_of_stall(edit trainer)
+  for _ in 0..900 { _ = trainer.step(big_batch()) }
+  expect trainer.is_stalled() and cost_of_stall(edit trainer) == at_first
+}
+
+test "whatever a trainer has been through, a stall allocates nothing but its list of lowerings" (
+  moves: Moves,
+  skips: u8,
+) {
+  var trainer = line_trainer(Optimizer.sgd(1e-12), Scaling(2.0, floor: 2.0, growth_interval: 2))
+  for move in moves {
+    match move {
+      :floor(exponent) => trainer.lower_floor(2.0.powi(exponent)) catch :higher {}
+      :small => _ = trainer.step(small_batch())
+      :big => _ = trainer.step(big_batch())
+      :huge => _ = trainer.step(huge_batch())
+    }
+  }
+
+  while not trainer.is_stalled() { _ = trainer.step(huge_batch()) }
+  for _ in 0..skips { _ = trainer.step(huge_batch()) }
+  expect cost_of_stall(edit trainer) <= 16 * trainer.log.lowerings.size
+}
+
+// Lowering the floor.
 
 test "once the floor is lowered, overflows halve the scale as far as the new one" {
   var trainer = usual_trainer()
@@ -295,21 +372,15 @@ test "a lower floor ends a stall, and skips at the old one don't count toward th
   expect trainer.network.weights == [24_992.0, 1.25]
 }
 
-test "a stall keeps its own weights and log while its trainer goes on" {
-  var trainer = usual_trainer()
-  batches = List.filled(105, big_batch())
-  trainer.train(n => batches.get(n)) catch :stalled(_, network, log) {
-    trainer.lower_floor(trainer.floor().value() / 16.0)
-    trainer.train(n => batches.get(n))
-    expect network.weights == [0.0, 0.0] and log.events.size == 102 and log.lowerings.is_empty()
-  }
+test "a very low floor lets the scale sink until gradients vanish, and the run still succeeds" {
+  (floor, learned, growth) =
+    each((0.5.powi(48), F32(0), "2^-48 -> 2^-47"), (1.0, 0.5, "2^0 -> 2^1"))
+  batches = List.filled(60, point(1e20, 1e20)) + List.filled(2000, small_batch())
 
-  expect trainer.network.weights == [24_992.0, 1.25] and trainer.floor().exponent == -4
+  run = train(line(), n => batches.get(n), Optimizer.sgd(0.125), Scaling(1024.0, floor))
+  expect run.network.weights == [learned, learned] and run.log.events.size == 61
+  expect "{run.log.events[60]}" == "batch 2059: applied, scale {growth}"
 }
-
-type FloorExponent = Int where -6 <= it <= 3
-type Move = small | big | huge | floor(FloorExponent)
-type Moves = List<Move> where it.size <= 40
 
 test "a run whose floor is lowered agrees with the spec's words, and is replayed from its log" (
   moves: Moves,
@@ -348,18 +419,10 @@ test "a run whose floor is lowered agrees with the spec's words, and is replayed
   }
 
   log = json.decode<RunLog>(json.encode(trainer.log))
-  var replay = line_trainer(sgd, log.scaling)
-  for lowering in log.lowerings {
-    while replay.log.batch_count < lowering.batch {
-      _ = replay.step(batches[replay.log.batch_count])
-    }
-
-    replay.lower_floor(lowering.floor.value())
-  }
-
-  replay.train(n => batches.get(n))
-  expect replay == trainer
+  expect recipes.replayed(line(), sgd, batches, log) == trainer
 }
+
+// Messages.
 
 test "a failure's message says what's wrong, and where" {
   layer = BadNetwork.bad_layer(2, :kernel_exceeds_input)
@@ -375,28 +438,6 @@ test "a failure's message says what's wrong, and where" {
   expect "{BadOptimizer.bad_epsilon}" == "epsilon has to be finite and at least 1e-15"
 }
 
-test "a run with checkpoints returns what `train` does, and what it saves can be opened"
-    with Fs, Disk, FileInfo, FileControl = FakeDisk.new() {
-  (folder, adam) = (grants.fake_folder(), Optimizer.adam(0.05))
-  scaling = Scaling(1_048_576.0, growth_interval: 7)
-  for count in [13, 30] {
-    batches = List.filled(count, xor_batch())
-    run = train_with_checkpoints(
-      xor_network(),
-      n => batches.get(n),
-      adam,
-      scaling,
-      folder,
-      "xor",
-      5,
-    )
-    expect run == xor_run(count, scaling)
-
-    save(open_trainer(folder.readable, "xor"), folder, "copy")
-    expect open_network(folder.readable, "copy") == run.network
-  }
-}
-
 test "a checkpoint's failure says what's wrong" {
   expect "{CheckpointError.another_run(:starting_weights)}"
     == "the checkpoint is of a run with other starting weights"
@@ -404,46 +445,9 @@ test "a checkpoint's failure says what's wrong" {
     == "the checkpoint is in version 2 of the format, which is unknown"
 }
 
-// How many bytes it takes to report that a trainer is still stalled.
-fn cost_of_stall(edit trainer: Trainer) -> Int {
-  sim.bytes_allocated(() => trainer.train(_ => none) catch :stalled(_, _, _) {})
-}
-
-test "a stall costs no more after a long row of skips than after a short one" {
-  var trainer = trainer_at_floor()
-  for _ in 0..100 { _ = trainer.step(big_batch()) }
-  at_first = cost_of_stall(edit trainer)
-  for _ in 0..900 { _ = trainer.step(big_batch()) }
-  expect trainer.is_stalled() and cost_of_stall(edit trainer) == at_first
-}
-
-test "whatever a trainer has been through, a stall allocates nothing but its list of lowerings" (
-  moves: Moves,
-  skips: u8,
-) {
-  var trainer = line_trainer(Optimizer.sgd(1e-12), Scaling(2.0, floor: 2.0, growth_interval: 2))
-  for move in moves {
-    match move {
-      :floor(exponent) => trainer.lower_floor(2.0.powi(exponent)) catch :higher {}
-      :small => _ = trainer.step(small_batch())
-      :big => _ = trainer.step(big_batch())
-      :huge => _ = trainer.step(huge_batch())
-    }
-  }
-
-  while not trainer.is_stalled() { _ = trainer.step(huge_batch()) }
-  for _ in 0..skips { _ = trainer.step(huge_batch()) }
-  expect cost_of_stall(edit trainer) <= 16 * trainer.log.lowerings.size
-}
-
-test "a very low floor lets the scale sink until gradients vanish, and the run still succeeds" {
-  (floor, learned, growth) =
-    each((0.5.powi(48), F32(0), "2^-48 -> 2^-47"), (1.0, 0.5, "2^0 -> 2^1"))
-  batches = List.filled(60, point(1e20, 1e20)) + List.filled(2000, small_batch())
-
-  run = train(line(), n => batches.get(n), Optimizer.sgd(0.125), Scaling(1024.0, floor))
-  expect run.network.weights == [learned, learned] and run.log.events.size == 61
-  expect "{run.log.events[60]}" == "batch 2059: applied, scale {growth}"
+fn message_of<R, E: Shown>(call: fn() -> R fails E) -> Text {
+  _ = call() catch failure { return "{failure}" }
+  panic("it succeeded")
 }
 
 test "a bad interval, a missing or empty checkpoint and a diverged run each say what's wrong"
@@ -462,9 +466,4 @@ test "a bad interval, a missing or empty checkpoint and a diverged run each say 
     == "a weight grew too large for an F32, so the learning rate is far too high"
   expect message_of(() => save(diverging, folder, "run"))
     == "the trainer wasn't saved, since a weight grew too large for an F32"
-}
-
-fn message_of<R, E: Shown>(call: fn() -> R fails E) -> Text {
-  _ = call() catch failure { return "{failure}" }
-  panic("it succeeded")
 }
