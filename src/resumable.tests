@@ -27,6 +27,12 @@ fn plain_sgd(learning_rate: F32, interval: Int) -> Plan {
   Plan { network: line(), optimizer: Optimizer.sgd(learning_rate), scaling: Scaling(1.0), interval }
 }
 
+fn with_floor(floor: F64) -> Plan { Plan { ..usual(), scaling: usual_scaling(floor) } }
+
+fn from_scale(start: F64, interval: Int) -> Plan {
+  Plan { ..plain_sgd(0.125, interval), scaling: Scaling(start) }
+}
+
 fn Plan.run<E>(self, source: fn(Int) -> Batch? fails E) -> Trainer {
   train(@network, source, @optimizer, @scaling, grants.fake_folder(), @name, @interval)
 }
@@ -43,6 +49,13 @@ fn saved() -> Trainer {
   checkpoint.open_trainer(grants.fake_folder().readable, "run")
 }
 
+// Leaves a checkpoint of two small batches by plain SGD, and returns that run's plan.
+fn save_two_batches() -> Plan {
+  plan = from_scale(4.0, interval: 4)
+  expect plan.run(n => small_batches(n, 2)).network.weights == [0.375, 0.375]
+  plan
+}
+
 fn small_batches(number: Int, count: Int) -> Batch? {
   if number < count { small_batch() } else { none }
 }
@@ -54,6 +67,22 @@ fn big_batches(number: Int, count: Int) -> Batch? {
 fn usual_source(number: Int) -> Batch? { small_batches(number, 25) }
 
 fn never_asked(number: Int) -> Batch? { panic("it asked for batch {number}") }
+
+type Ending = runs_out | source_fails | refused_batch | goes_on
+
+fn Ending.batch(self) -> Batch? {
+  match self {
+    :runs_out => none
+    :source_fails => fail Unreadable {}
+    :refused_batch => empty_batch()
+    :goes_on => big_batch()
+  }
+}
+
+type Count = Int where 1 <= it <= 12
+type Interval = Int where 1 <= it <= 9
+
+// Saving and resuming.
 
 test "a run saves before its first batch, at each multiple of its interval, and at its end" {
   plan = Plan { ..usual(), interval: each(1, 7, 25, Int.max_value()) }
@@ -82,7 +111,12 @@ test "a run that was killed goes on from its last checkpoint, and ends as the un
   }
 }
 
-test "a source's failure and a refused batch end a run as ever, and it saves first" {
+test "a run goes on from a checkpoint that was saved by hand" {
+  checkpoint.save(trained_line(2), grants.fake_folder(), "run")
+  expect usual().run(n => if n < 2 { never_asked(n) } else { usual_source(n) }) == trained_line(25)
+}
+
+test "a run saves before it fails for its source or for a refused batch" {
   if each(true, false) {
     expect usual().run(n => small_batches(n, 17) else fail Unreadable {}) fails Unreadable {}
   } else {
@@ -92,9 +126,90 @@ test "a source's failure and a refused batch end a run as ever, and it saves fir
   expect saved() == trained_line(17)
 }
 
-test "a run goes on from a checkpoint that was saved by hand" {
-  checkpoint.save(trained_line(2), grants.fake_folder(), "run")
-  expect usual().run(n => if n < 2 { never_asked(n) } else { usual_source(n) }) == trained_line(25)
+fn five_big_ones(number: Int) -> Batch? {
+  if 8 <= number <= 12 { big_batch() } else { usual_source(number) }
+}
+
+test "a save that's due after a skip at the floor waits for an applied step" {
+  (start, killed_at, expected) =
+    each((1.0, 13, 0), (1.0, 14, 14), (1.0, 19, 14), (1.0, 20, 20), (1024.0, 13, 10))
+  _ = from_scale(start, interval: 10).run(number => {
+    if number == killed_at { expect saved().log.batch_count == expected }
+    five_big_ones(number)
+  })
+}
+
+test "a run still saves if it ends while a save waits for an applied step" {
+  ending = each(Ending.runs_out, :source_fails, :refused_batch)
+  plan = from_scale(1.0, interval: 10)
+  _ = plan.run(n => if n < 12 { five_big_ones(n) } else { ending.batch() }) catch _ {}
+  expect saved().log.batch_count == 12
+}
+
+// One start of a program. From wherever it resumes, it gets some stretches of batches and then
+// ends.
+data Session { stretches: Stretches, interval: Interval, ending: Ending }
+data Stretch { count: Count, overflows: Bool }
+
+type Stretches = List<Stretch> where it.size <= 4
+type Sessions = List<Session> where it.size <= 3
+
+test "at every batch and every ending, the checkpoint is the one that the rules call for" (
+  sessions: Sessions,
+) {
+  // At a learning rate of 0, the small batch is always applied, and the big one never is.
+  scaling = Scaling(each(1.0, 4.0), ceiling: 4.0, growth_interval: 2)
+  var expected = line_trainer(Optimizer.sgd(0.0), scaling)
+  for session in sessions {
+    batches = session.stretches.flat_map(stretch => {
+      List.filled(stretch.count, if stretch.overflows { big_batch() } else { small_batch() })
+    })
+
+    var by_hand = copy expected, is_waiting = false, asked = 0
+    _ = Plan { ..plain_sgd(0.0, session.interval), scaling }.run(number => {
+      expect saved() == expected and number == by_hand.log.batch_count
+
+      next = batches.get(asked) else (try session.ending.batch())
+      asked += 1
+      was_at_floor = by_hand.scaler.scale == scaling.floor
+      report = by_hand.step(next) catch _ { return next }
+      if by_hand.log.batch_count % session.interval == 0 { is_waiting = true }
+      if is_waiting and not (report.was_skipped and was_at_floor) {
+        (expected, is_waiting) = (by_hand, false)
+      }
+
+      next
+    }) catch _ {}
+
+    expect by_hand.is_stalled() == (session.ending is :goes_on)
+    if not by_hand.is_stalled() { expected = by_hand }
+    expect saved() == expected
+  }
+}
+
+// Stalls.
+
+// Each step on this one overshoots by more than the last, until its gradients overflow.
+fn steep() -> Batch { point(10.0, 1.0) }
+
+test "a run that blows up and stalls leaves its good checkpoint, and goes on from there" {
+  plan = from_scale(1024.0, interval: each(1000, 50))
+  for first in [0, 1000] {
+    var asked = List<Int>()
+    _ = plan.run_noting(edit asked, number => {
+      if number < 1000 { small_batch() } else { steep() }
+    }) catch TrainingError.stalled(number, network, log) {
+      expect number == 1112 and network.weights == [-6354.0, -634.84375] and log.batch_count == 1113
+      expect saved().log.batch_count == 1000 and saved().network.weights == [0.5, 0.5]
+      expect asked[0] == first
+      continue
+    }
+
+    panic("the run succeeded")
+  }
+
+  mended = plan.run(n => small_batches(n, 1500))
+  expect mended.network.weights == [0.5, 0.5] and mended.log.events.is_empty()
 }
 
 test "a row of skips counts across restarts, and a saved stall is resumed at its next batch" {
@@ -111,53 +226,6 @@ test "a row of skips counts across restarts, and a saved stall is resumed at its
 
   ended = plan.run(n => if n == 100 { small_batch() } else { none })
   expect ended.network.weights == [0.5, 0.5] and ended.log.batch_count == 101
-}
-
-test "a run that diverges stops at that save, and keeps its last good checkpoint" {
-  expect plain_sgd(1e38, interval: 1).run(number => match number {
-    0 => point(1.0, 0.0)
-    1 => point(1.0, 5.0)
-    else => never_asked(number)
-  }) fails TrainingError.diverged
-
-  expect saved().log.batch_count == 1 and saved().network.weights == [0.0, 0.0]
-}
-
-type Ending = runs_out | source_fails | refused_batch | goes_on
-
-fn Ending.batch(self) -> Batch? {
-  match self {
-    :runs_out => none
-    :source_fails => fail Unreadable {}
-    :refused_batch => empty_batch()
-    :goes_on => big_batch()
-  }
-}
-
-test "diverging between saves outranks any other ending" {
-  (plan, ending) = (plain_sgd(1e38, interval: 10), each(Ending.all))
-  expect plan.run(n => if n == 0 { point(1.0, 5.0) } else { ending.batch() }) fails :diverged
-  expect saved().log.batch_count == 0
-}
-
-test "so does a save that can't be written, which gives back the weights and the log" {
-  (ending, interval) =
-    each((each(Ending.runs_out, :source_fails, :refused_batch), each(5, 1000)), (Ending.goes_on, 5))
-
-  var asked = List<Int>()
-  _ = plain_sgd(0.25, interval).run_noting(edit asked, number => {
-    if number == 1 { Fs.free_bytes = 0 }
-    if number < 3 or number == 6 { small_batch() } else { ending.batch() }
-  }) catch CheckpointError.not_saved(reason, network, log) {
-    // A run that goes on stops at the applied step that its save was waiting for.
-    batch_count = if ending is :goes_on { 7 } else { 3 }
-    expect log.batch_count == batch_count and asked.last() == max(batch_count - 1, 3)
-    expect reason.reason == :full and network.weights == [0.5, 0.5]
-    expect saved().log.batch_count == 0
-    return
-  }
-
-  panic("the run succeeded")
 }
 
 test "a run that stalls tries no save, so a full disk doesn't hide the stall" {
@@ -179,6 +247,59 @@ test "another trainer's stall in the source is the source's failure, so the run 
   expect other.is_stalled() and saved() == trained_line(17)
 }
 
+test "a stall writes nothing, and a lower floor goes on from the checkpoint before it" {
+  plan = from_scale(1.0, interval: 7)
+  expect plan.run(n => big_batches(n, 60)) succeeds
+  expect saved().log.batch_count == 60
+
+  (file, changes) = (copy Fs.files["run"], Fs.changes_tried)
+  expect plan.run(_ => big_batch()) fails :stalled(99, _, _)
+  expect Fs.files["run"] == file and Fs.changes_tried == changes
+
+  var asked = List<Int>()
+  lower = Plan { ..plan, scaling: Scaling(1.0, floor: 0.25) }
+  ended = lower.run_noting(edit asked, n => big_batches(n, 63))
+  expect asked[0] == 60 and ended.network.weights == [24_992.0, 1.25]
+}
+
+// Runs that diverge, and saves that fail.
+
+test "a run that diverges stops at that save, and keeps its last good checkpoint" {
+  expect plain_sgd(1e38, interval: 1).run(number => match number {
+    0 => point(1.0, 0.0)
+    1 => point(1.0, 5.0)
+    else => never_asked(number)
+  }) fails TrainingError.diverged
+
+  expect saved().log.batch_count == 1 and saved().network.weights == [0.0, 0.0]
+}
+
+test "diverging between saves outranks any other ending" {
+  (plan, ending) = (plain_sgd(1e38, interval: 10), each(Ending.all))
+  expect plan.run(n => if n == 0 { point(1.0, 5.0) } else { ending.batch() }) fails :diverged
+  expect saved().log.batch_count == 0
+}
+
+test "a save that can't be written outranks any other ending, and gives back the weights and log" {
+  (ending, interval) =
+    each((each(Ending.runs_out, :source_fails, :refused_batch), each(5, 1000)), (Ending.goes_on, 5))
+
+  var asked = List<Int>()
+  _ = plain_sgd(0.25, interval).run_noting(edit asked, number => {
+    if number == 1 { Fs.free_bytes = 0 }
+    if number < 3 or number == 6 { small_batch() } else { ending.batch() }
+  }) catch CheckpointError.not_saved(reason, network, log) {
+    // A run that goes on stops at the applied step that its save was waiting for.
+    batch_count = if ending is :goes_on { 7 } else { 3 }
+    expect log.batch_count == batch_count and asked.last() == max(batch_count - 1, 3)
+    expect reason.reason == :full and network.weights == [0.5, 0.5]
+    expect saved().log.batch_count == 0
+    return
+  }
+
+  panic("the run succeeded")
+}
+
 test "a run in a folder that doesn't exist gives back its starting weights and an empty log" {
   _ = Plan { ..usual(), name: "nowhere/run" }.run(never_asked) catch failure {
     :not_saved(reason, network, log) = failure else panic("{failure}")
@@ -189,10 +310,32 @@ test "a run in a folder that doesn't exist gives back its starting weights and a
   panic("the run succeeded")
 }
 
+test "a run resumes through a link, but fails at its first save" {
+  plan = Plan { ..save_two_batches(), name: "link" }
+  file_details.make_symlink("run", "link")
+
+  var asked = List<Int>()
+  _ = plan.run_noting(edit asked, n => small_batches(n, 10)) catch failure {
+    :not_saved(_, network, log) = failure else panic("{failure}")
+    expect asked == [2, 3] and network.weights == [0.46875, 0.46875] and log.batch_count == 4
+    expect file_details.link_target("link") == "run".bytes and saved().log.batch_count == 2
+    return
+  }
+
+  panic("the run succeeded")
+}
+
+// Refusals.
+
 fn expect_refusal(plan: Plan, reason: CheckpointError) {
   (files, changes) = (copy Fs.files, Fs.changes_tried)
   expect plan.run(never_asked) fails CheckpointError(reason)
   expect Fs.files == files and Fs.changes_tried == changes
+}
+
+test "an interval below 1 is refused before anything is read or written" {
+  expect_refusal(Plan { ..usual(), interval: each(0, -1, Int.min_value()) }, :bad_interval)
+  expect Fs.stat_path never called and Disk.open never called
 }
 
 test "another run's checkpoint is refused for the first thing that differs" {
@@ -214,7 +357,36 @@ test "another run's checkpoint is refused for the first thing that differs" {
   expect Plan { ..usual(), interval: 3 }.run(usual_source) == ended
 }
 
-fn with_floor(floor: F64) -> Plan { Plan { ..usual(), scaling: usual_scaling(floor) } }
+test "another shape of input makes it another run, even where a dense layer can't tell" {
+  flat = Network(Shape { channels: 6 }, [Layer.dense(1)])
+  wide = Network(Shape { width: 3, channels: 2 }, [Layer.dense(1)])
+  _ = Plan { ..usual(), network: flat }.run(_ => none)
+  expect_refusal(Plan { ..usual(), network: wide }, :another_run(:layers))
+}
+
+test "a starting weight or a momentum of -0 makes it another run" {
+  var plan = save_two_batches()
+  expect_refusal(Plan { ..plan, optimizer: Optimizer.sgd(0.125, -0.0) }, :another_run(:optimizer))
+  plan.network.set_weights([-0.0, 0.0])
+  expect_refusal(plan, :another_run(:starting_weights))
+}
+
+test "a run never starts afresh over a damaged checkpoint, its own or another's" {
+  plan = each(usual(), plain_sgd(0.25, interval: 1))
+  checkpoint.save(trained_line(2), grants.fake_folder(), "run")
+  for file in samples.damaged_copies(copy Fs.files["run"]) {
+    Fs.files["run"] = file
+    expect_refusal(plan, :refused(:damaged))
+  }
+}
+
+test "a run never starts afresh over a checkpoint that it can't read" {
+  checkpoint.save(trained_line(2), grants.fake_folder(), "run")
+  Fs.denied = ["run"]
+  expect_refusal(usual(), :refused(:unreadable(io.Error { path: "run", reason: :denied })))
+}
+
+// Lowering the floor.
 
 test "a run with a lower floor goes on from the checkpoint, and then a higher one is refused" {
   _ = usual().run(n => big_batches(n, 2))
@@ -273,41 +445,7 @@ test "a lower floor that can't be saved stops the run, and leaves the checkpoint
   expect saved() == before
 }
 
-test "another shape of input counts, even where a dense layer can't tell" {
-  flat = Network(Shape { channels: 6 }, [Layer.dense(1)])
-  wide = Network(Shape { width: 3, channels: 2 }, [Layer.dense(1)])
-  _ = Plan { ..usual(), network: flat }.run(_ => none)
-  expect_refusal(Plan { ..usual(), network: wide }, :another_run(:layers))
-}
-
-test "an interval below 1 is refused before anything is read or written" {
-  expect_refusal(Plan { ..usual(), interval: each(0, -1, Int.min_value()) }, :bad_interval)
-  expect Fs.stat_path never called and Disk.open never called
-}
-
-test "a run never starts afresh over a damaged checkpoint, its own or another's" {
-  plan = each(usual(), plain_sgd(0.25, interval: 1))
-  checkpoint.save(trained_line(2), grants.fake_folder(), "run")
-  for file in samples.damaged_copies(copy Fs.files["run"]) {
-    Fs.files["run"] = file
-    expect_refusal(plan, :refused(:damaged))
-  }
-}
-
-test "nor over one that it can't read" {
-  checkpoint.save(trained_line(2), grants.fake_folder(), "run")
-  Fs.denied = ["run"]
-  expect_refusal(usual(), :refused(:unreadable(io.Error { path: "run", reason: :denied })))
-}
-
-fn short_run() -> Trainer {
-  Plan { ..usual(), interval: 2 }.run(number => {
-    // It never goes back past a checkpoint that it had gone on from.
-    expect not Progress.has_asked_for(number - number % 2 + 2)
-    Progress.note(number)
-    [small_batch(), big_batch(), small_batch()].get(number)
-  })
-}
+// Crashes and power cuts.
 
 // What the source has been asked for, which outlives a crash.
 port Progress {
@@ -320,6 +458,15 @@ shared type Asked { numbers: Set<Int> = Set() }
 Asked is Progress {
   fn note(edit self, number: Int) { _ = @numbers.add(number) }
   fn has_asked_for(self, number: Int) -> Bool { @numbers.has(number) }
+}
+
+fn short_run() -> Trainer {
+  Plan { ..usual(), interval: 2 }.run(number => {
+    // It never goes back past a checkpoint that it had gone on from.
+    expect not Progress.has_asked_for(number - number % 2 + 2)
+    Progress.note(number)
+    [small_batch(), big_batch(), small_batch()].get(number)
+  })
 }
 
 fn expect_short_run_to_recover() {
@@ -337,7 +484,8 @@ test "whatever fails, a run loses no checkpoint, and ends as the unbroken one"
   expect_short_run_to_recover()
 }
 
-test "so it does if the power fails at any point, again and again" with Progress = Asked {} {
+test "a run ends as the unbroken one if the power fails at any point, again and again"
+    with Progress = Asked {} {
   (changes, seed) = (each(0..30), each(0..9))
   for _ in 0..3 {
     Fs.power_loss_after = changes
@@ -374,110 +522,7 @@ test "whatever fails as a run lowers its floor, it ends as the unbroken one" {
   expect lowered_run() == unbroken and saved() == unbroken
 }
 
-// Each step on this one overshoots by more than the last, until its gradients overflow.
-fn steep() -> Batch { point(10.0, 1.0) }
-
-fn from_scale(start: F64, interval: Int) -> Plan {
-  Plan { ..plain_sgd(0.125, interval), scaling: Scaling(start) }
-}
-
-test "a run that blows up and stalls leaves its good checkpoint, and goes on from there" {
-  plan = from_scale(1024.0, interval: each(1000, 50))
-  for first in [0, 1000] {
-    var asked = List<Int>()
-    _ = plan.run_noting(edit asked, number => {
-      if number < 1000 { small_batch() } else { steep() }
-    }) catch TrainingError.stalled(number, network, log) {
-      expect number == 1112 and network.weights == [-6354.0, -634.84375] and log.batch_count == 1113
-      expect saved().log.batch_count == 1000 and saved().network.weights == [0.5, 0.5]
-      expect asked[0] == first
-      continue
-    }
-
-    panic("the run succeeded")
-  }
-
-  mended = plan.run(n => small_batches(n, 1500))
-  expect mended.network.weights == [0.5, 0.5] and mended.log.events.is_empty()
-}
-
-fn five_big_ones(number: Int) -> Batch? {
-  if 8 <= number <= 12 { big_batch() } else { usual_source(number) }
-}
-
-test "a save that's due after a skip at the floor waits for an applied step" {
-  (start, killed_at, expected) =
-    each((1.0, 13, 0), (1.0, 14, 14), (1.0, 19, 14), (1.0, 20, 20), (1024.0, 13, 10))
-  _ = from_scale(start, interval: 10).run(number => {
-    if number == killed_at { expect saved().log.batch_count == expected }
-    five_big_ones(number)
-  })
-}
-
-test "a run that ends in another way while that save waits still saves" {
-  ending = each(Ending.runs_out, :source_fails, :refused_batch)
-  plan = from_scale(1.0, interval: 10)
-  _ = plan.run(n => if n < 12 { five_big_ones(n) } else { ending.batch() }) catch _ {}
-  expect saved().log.batch_count == 12
-}
-
-test "a stall writes nothing, and a lower floor goes on from the checkpoint before it" {
-  plan = from_scale(1.0, interval: 7)
-  expect plan.run(n => big_batches(n, 60)) succeeds
-  expect saved().log.batch_count == 60
-
-  (file, changes) = (copy Fs.files["run"], Fs.changes_tried)
-  expect plan.run(_ => big_batch()) fails :stalled(99, _, _)
-  expect Fs.files["run"] == file and Fs.changes_tried == changes
-
-  var asked = List<Int>()
-  lower = Plan { ..plan, scaling: Scaling(1.0, floor: 0.25) }
-  ended = lower.run_noting(edit asked, n => big_batches(n, 63))
-  expect asked[0] == 60 and ended.network.weights == [24_992.0, 1.25]
-}
-
-// One start of a program. From wherever it resumes, it gets some stretches of batches and then
-// ends.
-data Session { stretches: Stretches, interval: Interval, ending: Ending }
-data Stretch { count: Count, overflows: Bool }
-
-type Count = Int where 1 <= it <= 12
-type Interval = Int where 1 <= it <= 9
-type Stretches = List<Stretch> where it.size <= 4
-type Sessions = List<Session> where it.size <= 3
-
-test "at every batch and every ending, the checkpoint is the one that the rules call for" (
-  sessions: Sessions,
-) {
-  // At a learning rate of 0, the small batch is always applied, and the big one never is.
-  scaling = Scaling(each(1.0, 4.0), ceiling: 4.0, growth_interval: 2)
-  var expected = line_trainer(Optimizer.sgd(0.0), scaling)
-  for session in sessions {
-    batches = session.stretches.flat_map(stretch => {
-      List.filled(stretch.count, if stretch.overflows { big_batch() } else { small_batch() })
-    })
-
-    var by_hand = copy expected, is_waiting = false, asked = 0
-    _ = Plan { ..plain_sgd(0.0, session.interval), scaling }.run(number => {
-      expect saved() == expected and number == by_hand.log.batch_count
-
-      next = batches.get(asked) else (try session.ending.batch())
-      asked += 1
-      was_at_floor = by_hand.scaler.scale == scaling.floor
-      report = by_hand.step(next) catch _ { return next }
-      if by_hand.log.batch_count % session.interval == 0 { is_waiting = true }
-      if is_waiting and not (report.was_skipped and was_at_floor) {
-        (expected, is_waiting) = (by_hand, false)
-      }
-
-      next
-    }) catch _ {}
-
-    expect by_hand.is_stalled() == (session.ending is :goes_on)
-    if not by_hand.is_stalled() { expected = by_hand }
-    expect saved() == expected
-  }
-}
+// Deadlines and cancels.
 
 type Interruption = deadline | cancel
 
@@ -551,35 +596,6 @@ test "a run can save until 5 s after it was interrupted, and no later" {
 test "a run that starts past its deadline still saves" {
   ended = tasks.limit_waits(0s, () => usual().run(usual_source))
   expect ended == trained_line(25) and saved() == ended
-}
-
-// Leaves a checkpoint of two small batches by plain SGD, and returns that run's plan.
-fn save_two_batches() -> Plan {
-  plan = from_scale(4.0, interval: 4)
-  expect plan.run(n => small_batches(n, 2)).network.weights == [0.375, 0.375]
-  plan
-}
-
-test "a run resumes through a link, but fails at its first save" {
-  plan = Plan { ..save_two_batches(), name: "link" }
-  file_details.make_symlink("run", "link")
-
-  var asked = List<Int>()
-  _ = plan.run_noting(edit asked, n => small_batches(n, 10)) catch failure {
-    :not_saved(_, network, log) = failure else panic("{failure}")
-    expect asked == [2, 3] and network.weights == [0.46875, 0.46875] and log.batch_count == 4
-    expect file_details.link_target("link") == "run".bytes and saved().log.batch_count == 2
-    return
-  }
-
-  panic("the run succeeded")
-}
-
-test "a starting weight or a momentum of -0 makes it another run" {
-  var plan = save_two_batches()
-  expect_refusal(Plan { ..plan, optimizer: Optimizer.sgd(0.125, -0.0) }, :another_run(:optimizer))
-  plan.network.set_weights([-0.0, 0.0])
-  expect_refusal(plan, :another_run(:starting_weights))
 }
 
 test "a save by hand only outlasts a deadline inside `as_cleanup`" {
