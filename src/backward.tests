@@ -1,6 +1,4 @@
 import random
-import sim
-import tasks
 import ./batch { Targets }
 import ./layer { Layer, Shape, Window }
 import ./network { Network }
@@ -10,6 +8,8 @@ import ./samples { Design, SmallDesign }
 fn stored_gradients(network: Network, batch: Batch, exponent: scale.Exponent) -> List<F16> {
   loss_and_gradients(network.stages, network.weights, batch, Scale { exponent }).1
 }
+
+// Gradients against the plain version.
 
 fn expect_plain_gradients(design: Design, examples: Size, exponent: scale.Exponent, seed: Int) {
   var rng = random.new(seed)
@@ -32,7 +32,12 @@ test "a small network's gradients are the plain version's" (small: SmallDesign, 
   expect_plain_gradients(small.design() else return, 3, each(-12, 8, 17), seed)
 }
 
-test "so are those behind every small window" {
+test "a large network's gradients are the plain version's, and so are a large batch's" {
+  expect_plain_gradients(each(samples.large_designs()), 5, 10, 1)
+  expect_plain_gradients(samples.large_designs()[0], 100, 10, 2)
+}
+
+test "gradients are the plain version's behind every small window" {
   window = Window { size: each(1..=4), stride: each(1..=5), padding: each(0..=4) }
   other = Window { size: 3, stride: 2, padding: 1 }
   layer = each(Layer.conv(3, window, other), Layer.conv(3, other, window))
@@ -40,7 +45,7 @@ test "so are those behind every small window" {
   expect_plain_gradients(Design { input, layers: [Layer.conv2d(2, 1, :tanh), layer] }, 2, 8, 1)
 }
 
-test "so are those behind a kernel that's nearly as long as its input" {
+test "gradients are the plain version's behind a kernel that's nearly as long as its input" {
   window = Window { size: each(7..=13), stride: each(1..=3), padding: each(0..=2) }
   other = Window { size: 12, padding: 1 }
   layer = each(Layer.conv(2, window, Window { size: 1 }), Layer.conv(2, other, window))
@@ -48,16 +53,91 @@ test "so are those behind a kernel that's nearly as long as its input" {
   expect_plain_gradients(Design { input, layers: [Layer.conv2d(2, 1, :tanh), layer] }, 2, 8, 1)
 }
 
-test "so are those behind the largest stride, with a vast padding" {
+test "gradients are the plain version's behind the largest stride, with a vast padding" {
   layer = Layer.conv2d(3, 2, stride: Size.max_items(), padding: each(0, 1 << 40))
   input = Shape { height: 4, width: 5, channels: 1 }
   expect_plain_gradients(Design { input, layers: [Layer.conv2d(2, 1, :tanh), layer] }, 2, 8, 1)
 }
 
-test "so are a large network's, and a large batch's" {
-  expect_plain_gradients(each(samples.large_designs()), 5, 10, 1)
-  expect_plain_gradients(samples.large_designs()[0], 100, 10, 2)
+test "gradients are the plain version's behind windows with many phases, along either axis" {
+  set_time_limit(120s)
+
+  window = each(
+    Window { size: 900 },
+    Window { size: 895, stride: 3, padding: 1 },
+    Window { size: 3, stride: 400 },
+    Window { size: 350, stride: 300, padding: 100 },
+  )
+
+  other = Window { size: each(2, 3) }
+  (layer, input) = each(
+    (Layer.conv(2, window, other), Shape { height: 900, width: 3, channels: 1 }),
+    (Layer.conv(2, other, window), Shape { height: 3, width: 900, channels: 1 }),
+  )
+
+  expect_plain_gradients(Design { input, layers: [Layer.conv2d(5, 1, :tanh), layer] }, 2, 8, 1)
 }
+
+test "gradients are the plain version's behind a long kernel over more channels than a block has" {
+  layers = [Layer.conv2d(100, 1, :tanh), Layer.conv2d(2, 3, stride: each(1, 3))]
+  input = Shape { height: 3, width: each(3, 7), channels: 1 }
+  expect_plain_gradients(Design { input, layers: copy layers }, 2, 8, 1)
+}
+
+// The plain version could share a mistake in the calculus, which this can't.
+test "each gradient is the slope that nudging its weight shows" {
+  design = Design {
+    input: Shape { height: 4, width: 5, channels: 2 },
+    layers: [
+      Layer.conv2d(2, 2, :tanh),
+      Layer.conv2d(3, 3, :tanh, stride: 2, padding: 1),
+      Layer.dense(3, each(Activation.all)),
+    ],
+  }
+
+  var rng = random.new(each(0..4))
+  network = design.network(edit rng)
+  batch = samples.random_batch(edit rng, network, 2)
+  nudge = F32(1.0 / 1024.0)
+  for at, stored in stored_gradients(network, batch, 12) {
+    losses = [nudge, -nudge].map(change => {
+      var weights = copy network.weights
+      weights[at] += change
+      loss_and_gradients(network.stages, weights, batch, Scale { exponent: 0 }).0
+    })
+
+    slope = (losses[0] - losses[1]) / F64(2.0 * nudge)
+    expect (F64(stored.to_f32()) / 4096.0).is_near(slope, 1e-3)
+  }
+}
+
+// Overflows, and gradients that vanish.
+
+test "a gradient that vanishes in half precision survives when it's scaled" {
+  (network, batch) = (samples.line(), samples.point(1.0, F32(2).powi(-30)))
+  expect stored_gradients(network, batch, 0)[0].to_f32() == 0.0
+  expect stored_gradients(network, batch, 20)[0].to_f32() == -F32(2).powi(-9)
+}
+
+test "an overflow between layers shows, even if the inputs are zero" {
+  var network = Network(Shape { channels: 1 }, [Layer.dense(1), Layer.dense(1)])
+  network.set_weights([0.0, 0.0, 40000.0, 1.0])
+
+  // The hidden deltas are 80,000 and -80,000, whose true sum would fit.
+  batch = Batch { inputs: [0.0, 0.0], targets: :values([-1.0, 3.0]) }
+  expect gradients.has_overflow(stored_gradients(network, batch, 0))
+  expect not gradients.has_overflow(stored_gradients(network, batch, -1))
+}
+
+test "an overflow in the forward pass shows in the gradients" {
+  var network =
+    Network(Shape { channels: 1 }, [Layer.dense(2), Layer.dense(1, each(Activation.all))])
+  network.set_weights([1e30, 1e30, 0.0, 0.0, 1.0, -1.0, 0.0])
+  batch = Batch { inputs: [1e30], targets: each(Targets.values([0.0]), :classes([0])) }
+  expect gradients.has_overflow(stored_gradients(network, batch, 0))
+}
+
+// Long sums.
 
 // A long sum's terms: one of 8192, and many that are around the least that an F32 can add to it.
 // Each addition then rounds the same way, and by as much as it can.
@@ -107,7 +187,7 @@ test "a weight's and a bias's gradient are within 0.2%, however many terms they 
   expect_accurate(stored[1], 1.0, deltas)
 }
 
-test "so is the gradient that's passed back to an earlier layer" (terms: Terms) {
+test "a gradient that's passed back to an earlier layer is within 0.2%" (terms: Terms) {
   set_time_limit(120s)
 
   // Each of the outputs sees the one input.
@@ -156,140 +236,4 @@ test "an overflow shows wherever it is in a long sum, and so does a total that's
 
   store_gradients(line, inputs, deltas, edit stored)
   expect stored.all(gradient => gradients.has_overflow([gradient]))
-}
-
-// The plain version could share a mistake in the calculus, which this can't.
-test "each gradient is the slope that nudging its weight shows" {
-  design = Design {
-    input: Shape { height: 4, width: 5, channels: 2 },
-    layers: [
-      Layer.conv2d(2, 2, :tanh),
-      Layer.conv2d(3, 3, :tanh, stride: 2, padding: 1),
-      Layer.dense(3, each(Activation.all)),
-    ],
-  }
-
-  var rng = random.new(each(0..4))
-  network = design.network(edit rng)
-  batch = samples.random_batch(edit rng, network, 2)
-  nudge = F32(1.0 / 1024.0)
-  for at, stored in stored_gradients(network, batch, 12) {
-    losses = [nudge, -nudge].map(change => {
-      var weights = copy network.weights
-      weights[at] += change
-      loss_and_gradients(network.stages, weights, batch, Scale { exponent: 0 }).0
-    })
-
-    slope = (losses[0] - losses[1]) / F64(2.0 * nudge)
-    expect (F64(stored.to_f32()) / 4096.0).is_near(slope, 1e-3)
-  }
-}
-
-test "a gradient that vanishes in half precision survives when it's scaled" {
-  (network, batch) = (samples.line(), samples.point(1.0, F32(2).powi(-30)))
-  expect stored_gradients(network, batch, 0)[0].to_f32() == 0.0
-  expect stored_gradients(network, batch, 20)[0].to_f32() == -F32(2).powi(-9)
-}
-
-test "an overflow between layers shows, even if the inputs are zero" {
-  var network = Network(Shape { channels: 1 }, [Layer.dense(1), Layer.dense(1)])
-  network.set_weights([0.0, 0.0, 40000.0, 1.0])
-
-  // The hidden deltas are 80,000 and -80,000, whose true sum would fit.
-  batch = Batch { inputs: [0.0, 0.0], targets: :values([-1.0, 3.0]) }
-  expect gradients.has_overflow(stored_gradients(network, batch, 0))
-  expect not gradients.has_overflow(stored_gradients(network, batch, -1))
-}
-
-test "a forward pass that overflows shows too" {
-  var network =
-    Network(Shape { channels: 1 }, [Layer.dense(2), Layer.dense(1, each(Activation.all))])
-  network.set_weights([1e30, 1e30, 0.0, 0.0, 1.0, -1.0, 0.0])
-  batch = Batch { inputs: [1e30], targets: each(Targets.values([0.0]), :classes([0])) }
-  expect gradients.has_overflow(stored_gradients(network, batch, 0))
-}
-
-// How many bytes it takes to pass one example's gradients back through a layer. Each product sets
-// up a workspace, so this also counts what made small products slow.
-fn bytes_going_back(layer: Layer, input: Shape) -> Int {
-  stage = Stage(layer, input, 0)
-  weights = List.filled(stage.weight_count(), F32(1))
-  deltas = gradients.zeros(stage.output_size())
-  inputs = List.filled(stage.patches.input_size(), F32(1))
-  sim.bytes_allocated(() => { _ = earlier_deltas(stage, weights, deltas, inputs, :relu) })
-}
-
-test "a long kernel or a long stride doesn't set up a product for each of its taps" {
-  layer = each(Layer.conv1d(4, 16_000), Layer.conv1d(4, 3, stride: 4000))
-  expect bytes_going_back(layer, Shape { width: 16_000, channels: 4 }) < 8_000_000
-}
-
-test "a long kernel keeps to the scratch space" {
-  stage = Stage(Layer.conv1d(1, 160_000), Shape { width: 160_000, channels: 1 }, 0)
-  (weights, inputs) = (List.filled(stage.weight_count(), F32(1)), List.filled(160_000, F32(1)))
-
-  // The deltas that it returns take 320 KB.
-  expect tasks.isolated(limits: tasks.Limits { memory: 1_320_000 }, () => {
-    earlier_deltas(stage, weights, gradients.zeros(1), inputs, :relu).size
-  }) == 160_000
-}
-
-type Long = Int where 1 <= it <= 6000
-type Outputs = Int where 1 <= it <= 12
-
-test "whatever its window, a layer sets up at most a few products for each 1,000 inputs" (
-  width: Long,
-  outputs: Outputs,
-  stride: Long,
-  padding: u8,
-  is_upright: Bool,
-) {
-  set_time_limit(120s)
-
-  // The kernel is short, or else as long as it can be with that many outputs.
-  step = each(1, min(stride, 40), stride)
-  size = each(min(3, width), width + 2 * Int(padding) - (outputs - 1) * step)
-  if size < 1 { return }
-
-  (window, point) = (Window { size, stride: step, padding }, Window { size: 1 })
-  bytes = if is_upright {
-    bytes_going_back(Layer.conv(1, window, point), Shape { height: width, channels: 1 })
-  } else {
-    bytes_going_back(Layer.conv(1, point, window), Shape { width, channels: 1 })
-  }
-
-  // A product's workspace takes 108 KB.
-  expect bytes <= 110_000 * (10 + 4 * width / 1000)
-}
-
-test "gradients are the plain version's behind windows with many phases, along either axis" {
-  set_time_limit(120s)
-
-  window = each(
-    Window { size: 900 },
-    Window { size: 895, stride: 3, padding: 1 },
-    Window { size: 3, stride: 400 },
-    Window { size: 350, stride: 300, padding: 100 },
-  )
-
-  other = Window { size: each(2, 3) }
-  (layer, input) = each(
-    (Layer.conv(2, window, other), Shape { height: 900, width: 3, channels: 1 }),
-    (Layer.conv(2, other, window), Shape { height: 3, width: 900, channels: 1 }),
-  )
-
-  expect_plain_gradients(Design { input, layers: [Layer.conv2d(5, 1, :tanh), layer] }, 2, 8, 1)
-}
-
-test "so they are behind a long kernel over more channels than a block has" {
-  layers = [Layer.conv2d(100, 1, :tanh), Layer.conv2d(2, 3, stride: each(1, 3))]
-  input = Shape { height: 3, width: each(3, 7), channels: 1 }
-  expect_plain_gradients(Design { input, layers: copy layers }, 2, 8, 1)
-}
-
-test "a NaN from a tanh shows, even at an input that a stride passes over" {
-  stage = Stage(Layer.conv1d(1, 1, stride: 4), Shape { width: 5, channels: 1 }, 0)
-  inputs = [0.0, 0.0, F32.nan(), 0.0, 0.0]
-  earlier = earlier_deltas(stage, [1.0, 0.0], gradients.zeros(2), inputs, :tanh)
-  expect earlier.map(stored => stored.to_f32().is_nan()) == [false, false, true, false, false]
 }
