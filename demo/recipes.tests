@@ -55,7 +55,7 @@ test "the way out of a stall makes no copy of the weights" {
   Rough { before: 2, overflows: 100, after: 8 }.expect_no_copies(Optimizer.adam())
 }
 
-test "nor of anything else that's large, wherever the stall comes and however long it is" (
+test "the way out of a stall copies nothing large, wherever the stall comes and however long" (
   rough: Rough,
 ) {
   set_time_limit(120s)
@@ -86,7 +86,10 @@ type FloorExponent = Int where -4 <= it <= 1
 type Move = good | few_skips(Few) | many_skips(Few) | refused | lower(FloorExponent)
 type Moves = List<Move> where it.size <= 6
 
-test "so is any run, however it went and wherever it ended" (moves: Moves, unused_batches: Bool) {
+test "any run is replayed, however it went and wherever it ended" (
+  moves: Moves,
+  unused_batches: Bool,
+) {
   // The second learning rate makes the run diverge.
   optimizer = Optimizer.sgd(each(0.125, 3e38), momentum: 0.5)
   var trainer = line_trainer(optimizer, Scaling(2.0, floor: 2.0, growth_interval: 2))

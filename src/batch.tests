@@ -12,7 +12,7 @@ test "a batch that fits the network is accepted" {
   expect check([1.0, 2.0], :values([0.0, -1.0, F32.max_value()])) succeeds
 }
 
-test "one that doesn't is refused" {
+test "a batch that doesn't fit the network is refused" {
   expect check([], :classes([])) fails :empty
   expect check([1.0], :classes([0])) fails :bad_inputs(:partial_example(1, 2))
   expect check([1.0, F32.nan()], :classes([0])) fails :bad_inputs(:not_finite(1))

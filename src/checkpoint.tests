@@ -54,7 +54,7 @@ test "version 1 of the format stays as it is" {
   expect opened_trainer() == trained_line(3)
 }
 
-test "so does version 2, which a lowered floor needs" {
+test "version 2 of the format, which a lowered floor needs, stays as it is" {
   expect codec.hex(saved(lowered_line(3)))
     == [
       "4c6f73735363616c02000000bf000000000000003dd26c01",
@@ -148,7 +148,7 @@ test "both ways of opening refuse a checkpoint that's cut short, lengthened or c
   }
 }
 
-test "the reason tells missing, unreadable, damaged and an unknown version apart" {
+test "a refused checkpoint's reason tells missing, unreadable, damaged and an unknown version apart" {
   var later = concat(["LossScal", u32(3).le_bytes(), u64(0).le_bytes()])
   later.put_le32(crc.crc32(0, later))
   Fs.files["later"] = later
@@ -186,7 +186,7 @@ test "whatever fails during a save, the file is the old checkpoint or the new on
   )
 }
 
-test "so it is if the power fails at any point of a save" {
+test "wherever the power fails during a save, the file is the old checkpoint or the new one" {
   (after, before) = (saved(trained_line(3)), saved(trained_line(2)))
   (changes, seed) = (each(0..12), each(0..9))
   Fs.power_loss_after = changes

@@ -59,7 +59,7 @@ test "any trainer reads back as it was, from chunks of any size" (
   expect_round_trip(trainer, Int(chunk_size) + 1)
 }
 
-test "so does one whose weights fill some blocks, or just fail to" {
+test "a trainer reads back if its weights fill some blocks, or just fail to" {
   count = each(block_size - 1, block_size, 2 * block_size + 1)
   network = Network(Shape { channels: count - 1 }, [Layer.dense(1)])
   var trainer = Trainer(network, any_optimizer(), Scaling(1.0)), rng = random.new(1)
@@ -67,7 +67,7 @@ test "so does one whose weights fill some blocks, or just fail to" {
   expect_round_trip(trainer, 100_003)
 }
 
-test "so does one whose floor has been every one that there is, with a skip at each" {
+test "a trainer reads back if it has had every floor that there is, with a skip at each" {
   highest = F64(Scale { exponent: scale.max_exponent }.value())
   var trainer = line_trainer(any_optimizer(), Scaling(highest, highest, highest))
   for exponent in reverse scale.min_exponent..scale.max_exponent {
@@ -136,7 +136,7 @@ test "a weight or a moment that no trainer could have left is refused, even if i
   expect decoded(forged(header, values), keep) fails :damaged
 }
 
-test "so is one that has moved before any step was applied" {
+test "a weight or a moment that has moved before any step was applied is refused" {
   (header, keep) = (adam_header(0), each(Keep.all))
   var values = List.filled(6, F32(0))
   expect decoded(forged(header, values), keep) succeeds

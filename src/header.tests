@@ -56,7 +56,7 @@ test "a step counter, a scale or a count of clean steps that disagrees with the 
   expect not is_read_after(forged => { forged.scaler.scaling = other })
 }
 
-test "so is a floor that does" {
+test "a floor that disagrees with the log is refused" {
   lower = samples.usual_scaling(floor: 0.25)
   lowering = run_log.Lowering { batch: 5, floor: lower.floor }
   (in_scaler, in_log) = (each(false, true), each(false, true))

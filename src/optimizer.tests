@@ -54,7 +54,7 @@ data Gradient { digits: i8, shift: Shift }
 type Shift = Int where -8 <= it <= 24
 type Gradients = List<Gradient> where it.size <= 16
 
-test "so does each move for any betas and scale, however much the gradients differ in size" (
+test "Adam agrees with the paper for any betas and scale, however much gradients differ in size" (
   steps: Gradients,
   exponent: scale.Exponent,
 ) {
@@ -136,7 +136,7 @@ test "each weight of a large network is updated as it would be alone" {
   for i, weight in weights { expect weight == alone[i % 7] }
 }
 
-test "bad settings are refused" {
+test "bad optimizer settings are refused" {
   expect Optimizer.sgd(each(-0.1, F32.nan(), F32.infinity())) fails :bad_learning_rate
   expect Optimizer.adam(-0.1) fails :bad_learning_rate
 

@@ -51,7 +51,7 @@ test "each item is written once, and is exactly the plain sum, at the edges of t
   expect_plain_product(Sizes { rows, depth, columns })
 }
 
-test "so is each item of a product that takes more than one wave" {
+test "each item is exactly the plain sum in a product that takes more than one wave" {
   expect_plain_product(Sizes { rows: 300, depth: 30, columns: 200 })
 }
 

@@ -8,7 +8,7 @@ test "every scale is its power of two, and is found by that value" {
   }
 }
 
-test "any other number isn't a scale" {
+test "a number that isn't a power of two from 2^-48 to 2^125 isn't a scale" {
   expect Scale.of(each(0.0, -0.0, -2.0, 3.0, 65535.0, 0.1, 1.0 + F64.epsilon())) is none
   expect Scale.of(each(F64.infinity(), F64.nan(), 2.0.powi(126), 2.0.powi(-49))) is none
 }

@@ -31,7 +31,7 @@ test "a floor that equals the ceiling fixes the scale" {
   expect scales(Scaling(0.5, 0.5, 0.5, 1), ".x.") == [0.5, 0.5, 0.5]
 }
 
-test "bad settings are refused" {
+test "bad scaling settings are refused" {
   expect Scaling(1000.0) fails :bad_start
   expect Scaling(4.0, floor: 0.0) fails :bad_floor
   expect Scaling(4.0, ceiling: 5.0) fails :bad_ceiling

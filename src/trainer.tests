@@ -5,6 +5,8 @@ import ./layer { Activation, Layer, Shape }
 import ./plain { PlainNetwork }
 import ./samples { SmallDesign, line, line_trainer, point, small_batch }
 
+// Steps.
+
 test "a step stores scaled half floats, and applies them unscaled" {
   var trainer = line_trainer(Optimizer.sgd(0.25), Scaling(1024.0))
   pending = trainer.begin_step(point(3.0, 1.0))
@@ -18,6 +20,17 @@ test "the step that doubles the scale is unscaled by the old one" {
   var trainer = line_trainer(Optimizer.sgd(0.25), Scaling(1024.0, growth_interval: 1))
   _ = trainer.step(point(3.0, 1.0))
   expect trainer.network.weights == [1.5, 0.5] and trainer.scaler.scale.value() == 2048.0
+}
+
+test "batches may differ in size, and each step is of its own batch's mean" {
+  var trainer = line_trainer(Optimizer.sgd(0.125), Scaling(4.0))
+  expect trainer.step(small_batch()).loss == 1.0 and trainer.network.weights == [0.25, 0.25]
+
+  four = Batch { inputs: [1.0, 2.0, 3.0, 4.0], targets: :values([1.0, 0.0, 1.0, 0.0]) }
+  expect trainer.step(four).loss == 0.59375 and trainer.network.weights == [-0.125, 0.15625]
+
+  two = Batch { inputs: [2.0, -2.0], targets: :values([1.0, 1.0]) }
+  expect trainer.step(two).loss == 0.7744140625 and trainer.network.weights == [0.0, 0.3671875]
 }
 
 test "a gradient that rounds to 65,504 is applied, and the next one up is skipped" {
@@ -38,6 +51,17 @@ test "a skipped step leaves no trace on the steps after it" {
   expect upset.applied_steps == 3 and upset.scaler.scale.value() == 8.0
 }
 
+test "a tanh turns a sum that overflows into 1 or -1, and the step is applied" {
+  sign: F32 = each(1.0, -1.0)
+  var network = line(:tanh)
+  network.set_weights([1e30, 0.0])
+  expect network.predict([sign * 1e30]) == [sign]
+
+  var trainer = Trainer(network, Optimizer.sgd(0.125), Scaling(4.0))
+  expect trainer.step(point(sign * 1e30, 0.0)) == StepReport { loss: 1.0, was_skipped: false }
+  expect trainer.network.weights == [1e30, 0.0] and trainer.log.events.is_empty()
+}
+
 test "a bad batch isn't a step" {
   var trainer = line_trainer(Optimizer.adam(), Scaling(64.0))
   expect trainer.step(point(F32.nan(), 1.0)) fails :bad_inputs(:not_finite(0))
@@ -54,51 +78,10 @@ test "a batch whose outputs no list could hold is refused" {
   expect trainer.step(batch) fails :bad_inputs(:too_many_examples(1))
 }
 
-test "a step that another has overtaken is never applied" {
-  sim.allow_panics(1)
-  expect tasks.isolated(() => {
-    var trainer = line_trainer(Optimizer.adam(), Scaling(64.0))
-    overtaken = trainer.begin_step(small_batch())
-    _ = trainer.step(point(2.0, 1.0)) catch _ {}
-    trainer.finish_step(overtaken)
-  }) fails tasks.StopReport { .. }
-}
-
-test "a step is never applied to another trainer's weights, or to other layers" {
-  (activation, weight) = each((Activation.identity, F32(1)), (:identity, 1e-45), (:tanh, 0.0))
-  var network = line(activation)
-  network.set_weights([weight, 0.0])
-  first = line_trainer(Optimizer.sgd(0.25), Scaling(64.0))
-  other = Trainer(network, Optimizer.sgd(0.25), Scaling(64.0))
-
-  sim.allow_panics(1)
-  expect tasks.isolated(() => {
-    var second = copy other
-    second.finish_step(first.begin_step(small_batch()))
-  }) fails tasks.StopReport { .. }
-}
-
-test "a copy of a trainer can finish its step, until they've taken different ones" {
-  var trainer = line_trainer(Optimizer.sgd(0.25), Scaling(64.0)), twin = copy trainer
-  _ = twin.finish_step(trainer.begin_step(point(3.0, 1.0)))
-  expect twin.network.weights == [1.5, 0.5] and trainer.network.weights == [0.0, 0.0]
-
-  _ = trainer.step(small_batch())
-  pending = trainer.begin_step(small_batch())
-  can_finish = (trainer.can_finish(pending), twin.can_finish(pending))
-  _ = trainer.finish_step(pending)
-  expect can_finish == (true, false)
-}
-
-test "a trainer whose weights aren't numbers still finishes its own step" {
-  var trainer = line_trainer(Optimizer.adam(), Scaling(1.0))
-  trainer.network.edit_value(network => {
-    var moments = Moments { first: [F32.nan(), 0.0], second: [0.0, 0.0] }
-    network.update(trainer.optimizer, edit moments, gradients.zeros(2), trainer.scaler.scale, 1)
-  })
-
-  expect trainer.network.weights[0].is_nan()
-  expect trainer.finish_step(trainer.begin_step(small_batch())).was_skipped
+test "a trainer remembers the weights that it started with" {
+  var trainer = line_trainer(Optimizer.sgd(0.25), Scaling(64.0))
+  _ = trainer.step(point(3.0, 1.0))
+  expect trainer.starting_checksum == numbers.checksum([0.0, 0.0])
 }
 
 // How much larger than usual a batch's targets are.
@@ -155,10 +138,42 @@ test "a run agrees with the spec's words" (small: SmallDesign, spikes: Spikes, s
   })
 }
 
-test "a trainer remembers the weights that it started with" {
-  var trainer = line_trainer(Optimizer.sgd(0.25), Scaling(64.0))
-  _ = trainer.step(point(3.0, 1.0))
-  expect trainer.starting_checksum == numbers.checksum([0.0, 0.0])
+// Pending steps.
+
+test "a step that another has overtaken is never applied" {
+  sim.allow_panics(1)
+  expect tasks.isolated(() => {
+    var trainer = line_trainer(Optimizer.adam(), Scaling(64.0))
+    overtaken = trainer.begin_step(small_batch())
+    _ = trainer.step(point(2.0, 1.0)) catch _ {}
+    trainer.finish_step(overtaken)
+  }) fails tasks.StopReport { .. }
+}
+
+test "a step is never applied to another trainer's weights, or to other layers" {
+  (activation, weight) = each((Activation.identity, F32(1)), (:identity, 1e-45), (:tanh, 0.0))
+  var network = line(activation)
+  network.set_weights([weight, 0.0])
+  first = line_trainer(Optimizer.sgd(0.25), Scaling(64.0))
+  other = Trainer(network, Optimizer.sgd(0.25), Scaling(64.0))
+
+  sim.allow_panics(1)
+  expect tasks.isolated(() => {
+    var second = copy other
+    second.finish_step(first.begin_step(small_batch()))
+  }) fails tasks.StopReport { .. }
+}
+
+test "a copy of a trainer can finish its step, until they've taken different ones" {
+  var trainer = line_trainer(Optimizer.sgd(0.25), Scaling(64.0)), twin = copy trainer
+  _ = twin.finish_step(trainer.begin_step(point(3.0, 1.0)))
+  expect twin.network.weights == [1.5, 0.5] and trainer.network.weights == [0.0, 0.0]
+
+  _ = trainer.step(small_batch())
+  pending = trainer.begin_step(small_batch())
+  can_finish = (trainer.can_finish(pending), twin.can_finish(pending))
+  _ = trainer.finish_step(pending)
+  expect can_finish == (true, false)
 }
 
 test "networks that only differ in how they were described are equal, and share their steps" {
@@ -172,24 +187,13 @@ test "networks that only differ in how they were described are equal, and share 
   expect not second.finish_step(first.begin_step(batch)).was_skipped
 }
 
-test "a tanh turns a sum that overflows into 1 or -1, and the step is applied" {
-  sign: F32 = each(1.0, -1.0)
-  var network = line(:tanh)
-  network.set_weights([1e30, 0.0])
-  expect network.predict([sign * 1e30]) == [sign]
+test "a trainer whose weights aren't numbers still finishes its own step" {
+  var trainer = line_trainer(Optimizer.adam(), Scaling(1.0))
+  trainer.network.edit_value(network => {
+    var moments = Moments { first: [F32.nan(), 0.0], second: [0.0, 0.0] }
+    network.update(trainer.optimizer, edit moments, gradients.zeros(2), trainer.scaler.scale, 1)
+  })
 
-  var trainer = Trainer(network, Optimizer.sgd(0.125), Scaling(4.0))
-  expect trainer.step(point(sign * 1e30, 0.0)) == StepReport { loss: 1.0, was_skipped: false }
-  expect trainer.network.weights == [1e30, 0.0] and trainer.log.events.is_empty()
-}
-
-test "batches may differ in size, and each step is of its own batch's mean" {
-  var trainer = line_trainer(Optimizer.sgd(0.125), Scaling(4.0))
-  expect trainer.step(small_batch()).loss == 1.0 and trainer.network.weights == [0.25, 0.25]
-
-  four = Batch { inputs: [1.0, 2.0, 3.0, 4.0], targets: :values([1.0, 0.0, 1.0, 0.0]) }
-  expect trainer.step(four).loss == 0.59375 and trainer.network.weights == [-0.125, 0.15625]
-
-  two = Batch { inputs: [2.0, -2.0], targets: :values([1.0, 1.0]) }
-  expect trainer.step(two).loss == 0.7744140625 and trainer.network.weights == [0.0, 0.3671875]
+  expect trainer.network.weights[0].is_nan()
+  expect trainer.finish_step(trainer.begin_step(small_batch())).was_skipped
 }
