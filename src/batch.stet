@@ -1,5 +1,6 @@
 // The examples that a caller supplies. They're checked before they're used, because a NaN in the
 // data would otherwise pass for an overflow, and halve the scale.
+import ./numbers { find_not_finite }
 
 pub type BadInputs =
   | partial_example(size: Int, example_size: Int)
@@ -38,10 +39,6 @@ pub spec fn are_examples(inputs: [F32], form: Form) -> Bool {
   inputs.size % form.input_size == 0
     and inputs.size / form.input_size <= form.max_examples
     and every input in inputs { input.is_finite() }
-}
-
-pub simd fn find_not_finite(values: [F32]) -> Int? {
-  values.find_where(value => not value.is_finite())
 }
 
 // What the network should put out for each example. Its case chooses the loss.

@@ -11,7 +11,8 @@ import ./scaler { Scaling }
 
 with Fs, Disk, FileInfo, FileControl = FakeDisk.new()
 
-fn saved(trainer: Trainer, name: Str = "run") -> List<u8> {
+// Saves a trainer, and returns the file's bytes.
+fn save_and_read(trainer: Trainer, name: Str = "run") -> List<u8> {
   save(trainer, grants.fake_folder(), name)
   copy Fs.files[name]
 }
@@ -25,7 +26,7 @@ fn opened_network(name: Str = "run") -> Network {
 }
 
 test "an opened trainer goes on from where it was saved, and its network predicts" {
-  _ = saved(trained_line(2))
+  _ = save_and_read(trained_line(2))
   var trainer = opened_trainer()
   expect trainer.network.weights == [0.5, 0.5]
   expect trainer.moments == Moments { first: [-2.0, -2.0], second: [] }
@@ -40,7 +41,7 @@ test "an opened trainer goes on from where it was saved, and its network predict
 
 // If this fails, the format has changed, and checkpoints that are already saved won't open.
 test "version 1 of the format stays as it is" {
-  expect codec.hex(saved(trained_line(3)))
+  expect codec.hex(save_and_read(trained_line(3)))
     == [
       "4c6f73735363616c010000009e0000000000000005622e43",
       "86010bf153006e588ec09b50cf82e81ea396a103df38a1ca7df301c0de9de083ff6e9d9398fb0101",
@@ -55,7 +56,7 @@ test "version 1 of the format stays as it is" {
 }
 
 test "version 2 of the format, which a lowered floor needs, stays as it is" {
-  expect codec.hex(saved(lowered_line(3)))
+  expect codec.hex(save_and_read(lowered_line(3)))
     == [
       "4c6f73735363616c02000000bf000000000000003dd26c01",
       "86010bf153006e588ec09b50cf82e81ea396a103df38a1ca7df301c0de9de083ff6e9d9398fb0101",
@@ -71,7 +72,7 @@ test "version 2 of the format, which a lowered floor needs, stays as it is" {
 }
 
 test "a checkpoint keeps a lowered floor, even after skips at the old one" {
-  _ = saved(lowered_line(each(2, 3, 102)))
+  _ = save_and_read(lowered_line(each(2, 3, 102)))
   var trainer = opened_trainer()
   expect trainer.floor().value() == 0.25 and opened_network().weights == [0.0, 0.0]
   expect trainer.lower_floor(0.5) fails :higher
@@ -82,18 +83,18 @@ test "a checkpoint keeps a lowered floor, even after skips at the old one" {
 
 test "a floor that's refused, or that's the same, changes no byte of a checkpoint" {
   var trainer = usual_trainer()
-  before = saved(trainer)
+  before = save_and_read(trainer)
   expect trainer.lower_floor(2.0) fails :higher
-  expect saved(trainer) == before
+  expect save_and_read(trainer) == before
 
   too_low = 0.5.powi(49)
   for floor in [0.3, 0.0, -1.0, too_low, 3.0, 2.0.powi(126), F64.infinity(), F64.nan()] {
     expect trainer.lower_floor(floor) fails :bad_floor
-    expect saved(trainer) == before
+    expect save_and_read(trainer) == before
   }
 
   trainer.lower_floor(1.0)
-  expect saved(trainer) == before
+  expect save_and_read(trainer) == before
 
   trainer.lower_floor(0.25)
   expect trainer.lower_floor(0.5) fails :higher
@@ -111,28 +112,28 @@ test "a trainer that's saved after any number of batches ends as the unbroken on
 
   for count in 0..=30 {
     first.train(n => batches[..count].get(n))
-    _ = saved(first)
+    _ = save_and_read(first)
 
     var second = opened_trainer()
     second.train(n => batches.get(n))
-    expect second == unbroken and saved(second) == saved(unbroken)
+    expect second == unbroken and save_and_read(second) == save_and_read(unbroken)
   }
 }
 
 test "a pending step isn't saved, and can still be finished" {
   var trainer = trained_line(2)
   pending = trainer.begin_step(small_batch())
-  during = saved(trainer) catch _ { [] }
+  during = save_and_read(trainer) catch _ { [] }
   _ = trainer.finish_step(pending)
-  expect during == saved(trained_line(2)) and trainer == trained_line(3)
+  expect during == save_and_read(trained_line(2)) and trainer == trained_line(3)
 }
 
 test "a diverged trainer isn't saved, and nothing is written" {
   var trainer = line_trainer(Optimizer.sgd(1e38), Scaling(1.0))
-  before = saved(trainer)
+  before = save_and_read(trainer)
   changes = Fs.changes_tried
   _ = trainer.step(point(1.0, 5.0))
-  expect saved(trainer, each("run", "other")) fails :diverged
+  expect save_and_read(trainer, each("run", "other")) fails :diverged
   expect Fs.files["run"] == before and Fs.changes_tried == changes
 }
 
@@ -142,7 +143,7 @@ fn expect_refusal(name: Str, reason: BadCheckpoint) {
 }
 
 test "both ways of opening refuse a checkpoint that's cut short, lengthened or changed" {
-  for file in samples.damaged_copies(saved(trained_line(2))) {
+  for file in samples.damaged_copies(save_and_read(trained_line(2))) {
     Fs.files["run"] = file
     expect_refusal("run", :damaged)
   }
@@ -153,7 +154,7 @@ test "a refused checkpoint's reason tells missing, unreadable, damaged and an un
   later.put_le32(crc.crc32(0, later))
   Fs.files["later"] = later
   Fs.files["folder/notes"] = copy "This isn't a checkpoint, though it's long enough.".bytes
-  _ = saved(trained_line(2), "secret")
+  _ = save_and_read(trained_line(2), "secret")
   Fs.denied = ["secret"]
 
   expect_refusal(each("run", "nowhere/run"), :missing)
@@ -164,19 +165,19 @@ test "a refused checkpoint's reason tells missing, unreadable, damaged and an un
 }
 
 test "a save to a full disk fails, and leaves the last checkpoint" {
-  before = saved(trained_line(2))
+  before = save_and_read(trained_line(2))
   Fs.free_bytes = each(0, 100)
-  expect saved(trained_line(3)) fails :not_written(io.Error { reason: :full, .. })
+  expect save_and_read(trained_line(3)) fails :not_written(io.Error { reason: :full, .. })
   expect Fs.files.keys() == ["run"] and Fs.files["run"] == before
 }
 
 test "whatever fails during a save, the file is the old checkpoint or the new one" {
-  (after, before) = (saved(trained_line(3)), saved(trained_line(2)))
+  (after, before) = (save_and_read(trained_line(3)), save_and_read(trained_line(2)))
   always(
     () => Fs.files["run"] == before or Fs.files["run"] == after,
     () => {
       was_saved = simulate(() => sim.with_crashes(() => {
-        _ = saved(trained_line(3)) catch _ { return false }
+        _ = save_and_read(trained_line(3)) catch _ { return false }
         true
       }))
 
@@ -187,11 +188,11 @@ test "whatever fails during a save, the file is the old checkpoint or the new on
 }
 
 test "wherever the power fails during a save, the file is the old checkpoint or the new one" {
-  (after, before) = (saved(trained_line(3)), saved(trained_line(2)))
+  (after, before) = (save_and_read(trained_line(3)), save_and_read(trained_line(2)))
   (changes, seed) = (each(0..12), each(0..9))
   Fs.power_loss_after = changes
   was_saved = {
-    _ = saved(trained_line(3))
+    _ = save_and_read(trained_line(3))
     true
   } catch _ {
     false
@@ -203,11 +204,11 @@ test "wherever the power fails during a save, the file is the old checkpoint or 
 }
 
 test "a checkpoint opens whole while others save over it" {
-  _ = saved(usual_trainer())
+  _ = save_and_read(usual_trainer())
   simulate(only: [], () => {
     _ = tasks.map_index(4, task => {
       if task < 2 {
-        _ = saved(trained_line(task + 1))
+        _ = save_and_read(trained_line(task + 1))
       } else {
         trainer = opened_trainer()
         expect trainer == trained_line(trainer.applied_steps)

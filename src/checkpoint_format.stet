@@ -14,7 +14,7 @@ import bytes
 import crc
 import ./checkpoint { BadCheckpoint }
 import ./header { Header }
-import ./numbers { block_size }
+import ./numbers { numbers_per_block }
 import ./optimizer { Moments }
 import ./trainer { Trainer }
 
@@ -69,14 +69,14 @@ pub data Contents { header: Header, weights: List<F32>, moments: Moments }
 // Reads a checkpoint from chunks of any size. It never sets memory aside on the word of a size in
 // the file, which may be damaged.
 pub type Decoder {
-  stage: Stage = :prefix,
+  state: DecoderState = :prefix,
   // As much of the next part as has come.
   pending: List<u8> = [],
   // Of the parts before that.
   checksum: u64 = 0,
 }
 
-type Stage = prefix | header(size: Size) | body(Body)
+type DecoderState = prefix | header(size: Size) | body(Body)
 
 pub fn Decoder.new() -> Decoder { Decoder {} }
 
@@ -86,7 +86,7 @@ pub fn Decoder.add(edit self, chunk: [u8], choose: fn(Header) -> Keep) fails Bad
   while not rest.is_empty() {
     decreases rest.size
 
-    lacking = @stage.part_size() - @pending.size
+    lacking = @state.bytes_wanted() - @pending.size
     if lacking <= 0 { fail :damaged }
 
     taken = min(lacking, rest.size)
@@ -98,29 +98,30 @@ pub fn Decoder.add(edit self, chunk: [u8], choose: fn(Header) -> Keep) fails Bad
 
 // Call this at the end of the file.
 pub fn Decoder.finish(take self) -> Contents fails BadCheckpoint {
-  match take @stage {
+  match take @state {
     :body(body) if body.section is :end => take body.contents
     else => fail :damaged
   }
 }
 
-fn Stage.part_size(self) -> Size {
+// How large the next part is.
+fn DecoderState.bytes_wanted(self) -> Size {
   match self {
     :prefix => prefix_size
     :header(size) => size
-    :body(body) => body.part_size()
+    :body(body) => body.bytes_wanted()
   }
 }
 
 fn Decoder.read_part(edit self, choose: fn(Header) -> Keep) fails BadCheckpoint {
-  proved require @pending.size == @stage.part_size()
+  proved require @pending.size == @state.bytes_wanted()
 
-  match edit @stage {
-    :prefix => @stage = :header(header_size_in(@pending))
+  match edit @state {
+    :prefix => @state = :header(header_size_in(@pending))
     :header(_) => {
       header = bytes.try_decode<Header>(@pending) else fail :damaged
       keep = choose(header)
-      @stage = :body(Body(header, keep))
+      @state = :body(Body(header, keep))
     }
     :body(body) => body.read_part(@pending, @checksum)
   }
@@ -160,9 +161,9 @@ fn Body.new(take header: Header, keep: Keep) -> Body fails BadCheckpoint {
   Body { contents, keep, weight_count, section: :weights, left: weight_count }
 }
 
-fn Body.part_size(self) -> Size {
+fn Body.bytes_wanted(self) -> Size {
   match @section {
-    :weights | :first_moments | :second_moments => 4 * min(@left, block_size)
+    :weights | :first_moments | :second_moments => 4 * min(@left, numbers_per_block)
     :checksum => 8
     :end => 0
   }
@@ -170,7 +171,7 @@ fn Body.part_size(self) -> Size {
 
 // `checksum` is that of the bytes before this part.
 fn Body.read_part(edit self, part: [u8], checksum: u64) fails BadCheckpoint {
-  proved require part.size == @part_size()
+  proved require part.size == @bytes_wanted()
 
   is_untrained = @contents.header.applied_steps == 0
   if @section is :checksum | :end {

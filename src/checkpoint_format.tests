@@ -60,7 +60,7 @@ test "any trainer reads back as it was, from chunks of any size" (
 }
 
 test "a trainer reads back if its weights fill some blocks, or just fail to" {
-  count = each(block_size - 1, block_size, 2 * block_size + 1)
+  count = each(numbers_per_block - 1, numbers_per_block, 2 * numbers_per_block + 1)
   network = Network(Shape { channels: count - 1 }, [Layer.dense(1)])
   var trainer = Trainer(network, any_optimizer(), Scaling(1.0)), rng = random.new(1)
   _ = trainer.step(samples.random_batch(edit rng, network, 1))
@@ -174,7 +174,7 @@ test "layers that can't be built, or that have more weights than the file, are r
   units = each(0, -1, 1 << 46, Int.max_value())
   header =
     replaced(adam_header(1), bytes.encode([Layer.dense(1)]), bytes.encode([Layer.dense(units)]))
-  expect decoded(forged(header, List.filled(3 * block_size, F32(0)))) fails :damaged
+  expect decoded(forged(header, List.filled(3 * numbers_per_block, F32(0)))) fails :damaged
 }
 
 // The header of a run whose steps were all applied at the ceiling. It has the count three times.

@@ -6,6 +6,7 @@ import ./forward
 import ./gradients
 import ./indexes
 import ./layer { Layer, Shape }
+import ./numbers
 import ./optimizer { Moments, Optimizer, Values }
 import ./scale { Scale }
 import ./stage { BadLayer, Stage, are_chained, count_of, have_room, is_shape, size_of }
@@ -75,7 +76,7 @@ internal fn Network.restore(take architecture: Architecture, take weights: List<
   }
 
   (stages, weight_count) = architecture.fit() catch _ { return none }
-  if weights.size != weight_count or batch.find_not_finite(weights) is not none { return none }
+  if weights.size != weight_count or numbers.find_not_finite(weights) is not none { return none }
   Network { architecture, stages, weights }
 }
 
@@ -144,7 +145,7 @@ internal fn Network.form(self) -> Form {
 // Replaces all the weights, for example with those of an earlier run.
 pub fn Network.set_weights(edit self, weights: [F32]) fails BadWeights {
   if weights.size != @weights.size { fail :wrong_count(@weights.size, weights.size) }
-  if batch.find_not_finite(weights) is some(at) { fail :not_finite(at) }
+  if numbers.find_not_finite(weights) is some(at) { fail :not_finite(at) }
   @weights.copy_from(weights)
 }
 

@@ -1,13 +1,17 @@
-// Turns weights and moments into bytes a block at a time, so that there's never a copy of them all.
+// Checks and encodes long lists of F32s, such as inputs, weights and moments.
 import crc
 
-// How many numbers a block holds.
-pub const block_size = 1 << 14
+pub simd fn find_not_finite(values: [F32]) -> Int? {
+  values.find_where(value => not value.is_finite())
+}
+
+// Numbers are turned into bytes a block at a time, so that there's never a copy of them all.
+pub const numbers_per_block = 1 << 14
 
 // Passes `add` the bits of each number in turn, as 4 bytes with the lowest first.
 pub fn write<E>(values: [F32], add: fn([u8]) fails E) fails E {
   var encoded = List<u8>()
-  for block in values.chunks(block_size) {
+  for block in values.chunks(numbers_per_block) {
     encoded.clear()
     encoded.put_le32s(block, value => value.bits())
     add(encoded)

@@ -1,5 +1,5 @@
 test "numbers are written whole and in order, however many blocks they take" {
-  count = each(0, 1, block_size, 2 * block_size + 1)
+  count = each(0, 1, numbers_per_block, 2 * numbers_per_block + 1)
   values = List.filled_by(count, i => F32(i) - 0.5)
   var written = List<u8>()
   write(values, encoded => written.extend(encoded))

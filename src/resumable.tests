@@ -45,7 +45,7 @@ fn Plan.run_noting<E>(self, edit asked: List<Int>, source: fn(Int) -> Batch? fai
   })
 }
 
-fn saved() -> Trainer {
+fn opened_trainer() -> Trainer {
   checkpoint.open_trainer(grants.fake_folder().readable, "run")
 }
 
@@ -87,11 +87,11 @@ type Interval = Int where 1 <= it <= 9
 test "a run saves before its first batch, at each multiple of its interval, and at its end" {
   plan = Plan { ..usual(), interval: each(1, 7, 25, Int.max_value()) }
   ended = plan.run(number => {
-    expect saved().log.batch_count == number - number % plan.interval
+    expect opened_trainer().log.batch_count == number - number % plan.interval
     if number % 4 == 2 { big_batch() } else { usual_source(number) }
   })
 
-  expect saved() == ended and ended.log.batch_count == 25 and ended.applied_steps == 19
+  expect opened_trainer() == ended and ended.log.batch_count == 25 and ended.applied_steps == 19
 }
 
 test "a run that was killed goes on from its last checkpoint, and ends as the unbroken one does" {
@@ -102,7 +102,7 @@ test "a run that was killed goes on from its last checkpoint, and ends as the un
   })
 
   Fs.files["run"] = at_the_kill
-  expect saved().log.batch_count == 10
+  expect opened_trainer().log.batch_count == 10
 
   for first in [10, 25] {
     var asked = List<Int>()
@@ -123,7 +123,7 @@ test "a run saves before it fails for its source or for a refused batch" {
     expect usual().run(n => small_batches(n, 17) else empty_batch()) fails :bad_batch(17, :empty)
   }
 
-  expect saved() == trained_line(17)
+  expect opened_trainer() == trained_line(17)
 }
 
 fn five_big_ones(number: Int) -> Batch? {
@@ -134,7 +134,7 @@ test "a save that's due after a skip at the floor waits for an applied step" {
   (start, killed_at, expected) =
     each((1.0, 13, 0), (1.0, 14, 14), (1.0, 19, 14), (1.0, 20, 20), (1024.0, 13, 10))
   _ = from_scale(start, interval: 10).run(number => {
-    if number == killed_at { expect saved().log.batch_count == expected }
+    if number == killed_at { expect opened_trainer().log.batch_count == expected }
     five_big_ones(number)
   })
 }
@@ -143,7 +143,7 @@ test "a run still saves if it ends while a save waits for an applied step" {
   ending = each(Ending.runs_out, :source_fails, :refused_batch)
   plan = from_scale(1.0, interval: 10)
   _ = plan.run(n => if n < 12 { five_big_ones(n) } else { ending.batch() }) catch _ {}
-  expect saved().log.batch_count == 12
+  expect opened_trainer().log.batch_count == 12
 }
 
 // One start of a program. From wherever it resumes, it gets some stretches of batches and then
@@ -167,7 +167,7 @@ test "at every batch and every ending, the checkpoint is the one that the rules 
 
     var by_hand = copy expected, is_waiting = false, asked = 0
     _ = Plan { ..plain_sgd(0.0, session.interval), scaling }.run(number => {
-      expect saved() == expected and number == by_hand.log.batch_count
+      expect opened_trainer() == expected and number == by_hand.log.batch_count
 
       next = batches.get(asked) else (try session.ending.batch())
       asked += 1
@@ -183,7 +183,7 @@ test "at every batch and every ending, the checkpoint is the one that the rules 
 
     expect by_hand.is_stalled() == (session.ending is :goes_on)
     if not by_hand.is_stalled() { expected = by_hand }
-    expect saved() == expected
+    expect opened_trainer() == expected
   }
 }
 
@@ -200,7 +200,8 @@ test "a run that blows up and stalls leaves its good checkpoint, and goes on fro
       if number < 1000 { small_batch() } else { steep() }
     }) catch TrainingError.stalled(number, network, log) {
       expect number == 1112 and network.weights == [-6354.0, -634.84375] and log.batch_count == 1113
-      expect saved().log.batch_count == 1000 and saved().network.weights == [0.5, 0.5]
+      expect opened_trainer().log.batch_count == 1000
+        and opened_trainer().network.weights == [0.5, 0.5]
       expect asked[0] == first
       continue
     }
@@ -217,10 +218,10 @@ test "a row of skips counts across restarts, and a saved stall is resumed at its
   expect plan.run(n => big_batches(n, 60)) succeeds
   expect plan.run(_ => big_batch()) fails :stalled(99, _, _)
 
-  var by_hand = saved()
+  var by_hand = opened_trainer()
   expect by_hand.train(_ => big_batch()) fails :stalled(99, _, _)
   checkpoint.save(by_hand, grants.fake_folder(), "run")
-  expect saved().is_stalled() and saved().log.batch_count == 100
+  expect opened_trainer().is_stalled() and opened_trainer().log.batch_count == 100
   expect plan.run(_ => big_batch()) fails :stalled(100, _, _)
   expect plan.run(_ => none) fails :stalled(99, _, _)
 
@@ -234,7 +235,7 @@ test "a run that stalls tries no save, so a full disk doesn't hide the stall" {
     if number < 3 { small_batch() } else { big_batch() }
   }) fails :stalled(102, _, _)
 
-  expect saved().log.batch_count == 0
+  expect opened_trainer().log.batch_count == 0
 }
 
 test "another trainer's stall in the source is the source's failure, so the run saves" {
@@ -244,13 +245,13 @@ test "another trainer's stall in the source is the source's failure, so the run 
     small_batch()
   }) catch _ {}
 
-  expect other.is_stalled() and saved() == trained_line(17)
+  expect other.is_stalled() and opened_trainer() == trained_line(17)
 }
 
 test "a stall writes nothing, and a lower floor goes on from the checkpoint before it" {
   plan = from_scale(1.0, interval: 7)
   expect plan.run(n => big_batches(n, 60)) succeeds
-  expect saved().log.batch_count == 60
+  expect opened_trainer().log.batch_count == 60
 
   (file, changes) = (copy Fs.files["run"], Fs.changes_tried)
   expect plan.run(_ => big_batch()) fails :stalled(99, _, _)
@@ -271,13 +272,13 @@ test "a run that diverges stops at that save, and keeps its last good checkpoint
     else => never_asked(number)
   }) fails TrainingError.diverged
 
-  expect saved().log.batch_count == 1 and saved().network.weights == [0.0, 0.0]
+  expect opened_trainer().log.batch_count == 1 and opened_trainer().network.weights == [0.0, 0.0]
 }
 
 test "diverging between saves outranks any other ending" {
   (plan, ending) = (plain_sgd(1e38, interval: 10), each(Ending.all))
   expect plan.run(n => if n == 0 { point(1.0, 5.0) } else { ending.batch() }) fails :diverged
-  expect saved().log.batch_count == 0
+  expect opened_trainer().log.batch_count == 0
 }
 
 test "a save that can't be written outranks any other ending, and gives back the weights and log" {
@@ -293,7 +294,7 @@ test "a save that can't be written outranks any other ending, and gives back the
     batch_count = if ending is :goes_on { 7 } else { 3 }
     expect log.batch_count == batch_count and asked.last() == max(batch_count - 1, 3)
     expect reason.reason == :full and network.weights == [0.5, 0.5]
-    expect saved().log.batch_count == 0
+    expect opened_trainer().log.batch_count == 0
     return
   }
 
@@ -318,7 +319,7 @@ test "a run resumes through a link, but fails at its first save" {
   _ = plan.run_noting(edit asked, n => small_batches(n, 10)) catch failure {
     :not_saved(_, network, log) = failure else panic("{failure}")
     expect asked == [2, 3] and network.weights == [0.46875, 0.46875] and log.batch_count == 4
-    expect file_details.link_target("link") == "run".bytes and saved().log.batch_count == 2
+    expect file_details.link_target("link") == "run".bytes and opened_trainer().log.batch_count == 2
     return
   }
 
@@ -398,7 +399,7 @@ test "a run with a lower floor goes on from the checkpoint, and then a higher on
     var asked = List<Int>()
     ended = with_floor(0.25).run_noting(edit asked, n => big_batches(n, 5))
     expect asked == List.filled_by(6 - first, i => first + i)
-    expect ended == by_hand and saved() == by_hand
+    expect ended == by_hand and opened_trainer() == by_hand
   }
 
   for floor in [0.5, 1.0, 2.0] { expect_refusal(with_floor(floor), :another_run(:scaling)) }
@@ -430,11 +431,11 @@ test "a stalled run goes on with a lower floor, which it saves before it asks fo
   expect with_floor(0.5).run(_ => big_batch()) fails :stalled(202, _, _)
 
   ended = with_floor(0.25).run(number => {
-    expect number >= 102 and saved().floor().value() == 0.25
+    expect number >= 102 and opened_trainer().floor().value() == 0.25
     big_batches(number, 105)
   })
 
-  expect ended.network.weights == [24_992.0, 1.25] and saved() == ended
+  expect ended.network.weights == [24_992.0, 1.25] and opened_trainer() == ended
   expect ended.log.lowerings.map(lowering => lowering.batch) == [102, 102]
 }
 
@@ -442,7 +443,7 @@ test "a lower floor that can't be saved stops the run, and leaves the checkpoint
   before = usual().run(usual_source)
   Fs.free_bytes = 0
   expect with_floor(0.25).run(never_asked) fails :not_saved(_, _, _)
-  expect saved() == before
+  expect opened_trainer() == before
 }
 
 // Crashes and power cuts.
@@ -472,7 +473,7 @@ fn short_run() -> Trainer {
 fn expect_short_run_to_recover() {
   var unbroken = trained_line(1)
   for batch in [big_batch(), small_batch()] { _ = unbroken.step(batch) }
-  expect short_run() == unbroken and saved() == unbroken
+  expect short_run() == unbroken and opened_trainer() == unbroken
 }
 
 test "whatever fails, a run loses no checkpoint, and ends as the unbroken one"
@@ -519,7 +520,7 @@ test "whatever fails as a run lowers its floor, it ends as the unbroken one" {
 
   var unbroken = lowered_line(3)
   unbroken.train(n => big_batches(n, 6))
-  expect lowered_run() == unbroken and saved() == unbroken
+  expect lowered_run() == unbroken and opened_trainer() == unbroken
 }
 
 // Deadlines and cancels.
@@ -553,7 +554,9 @@ test "a run that's stopped by a deadline or a cancel saves every batch that it w
     true
   })
 
-  expect has_succeeded == not source_fails and given >= 190 and saved().log.batch_count == given
+  expect has_succeeded == not source_fails
+    and given >= 190
+    and opened_trainer().log.batch_count == given
 }
 
 // Its source waits once, for 2 s, and goes on even if that's interrupted.
@@ -565,11 +568,11 @@ fn Job.checkpoints(self) -> List<Trainer> {
   var held = List<Trainer>()
   _ = Plan { ..usual(), interval: @interval }.run(number => {
     if number == min(@waits_at, @count) { _ = tasks.sleep(2s) }
-    held.push(as_cleanup(saved))
+    held.push(as_cleanup(opened_trainer))
     if number < @count { small_batch() } else { @ending.batch() }
   }) catch _ {}
 
-  held + [as_cleanup(saved)]
+  held + [as_cleanup(opened_trainer)]
 }
 
 test "wherever it's interrupted, a run makes every save that it would have made" (job: Job) {
@@ -590,23 +593,25 @@ test "a run can save until 5 s after it was interrupted, and no later" {
     true
   })
 
-  expect was_saved == (overrun < 5s) and saved() == trained_line(if was_saved { 3 } else { 0 })
+  expect was_saved == (overrun < 5s)
+    and opened_trainer() == trained_line(if was_saved { 3 } else { 0 })
 }
 
 test "a run that starts past its deadline still saves" {
   ended = tasks.limit_waits(0s, () => usual().run(usual_source))
-  expect ended == trained_line(25) and saved() == ended
+  expect ended == trained_line(25) and opened_trainer() == ended
 }
 
 test "a save by hand only outlasts a deadline inside `as_cleanup`" {
   _ = save_two_batches()
-  var trainer = saved()
+  var trainer = opened_trainer()
   _ = trainer.step(small_batch())
 
   folder = grants.fake_folder()
   expect tasks.limit_waits(0s, () => checkpoint.save(trainer, folder, "run")) fails :not_written(_)
-  expect saved().log.batch_count == 2
+  expect opened_trainer().log.batch_count == 2
 
   tasks.limit_waits(0s, () => as_cleanup(() => checkpoint.save(trainer, folder, "run")))
-  expect saved().log.batch_count == 3 and saved().network.weights == [0.4375, 0.4375]
+  expect opened_trainer().log.batch_count == 3
+    and opened_trainer().network.weights == [0.4375, 0.4375]
 }

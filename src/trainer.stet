@@ -249,7 +249,7 @@ pub fn Trainer.into_network(take self) -> Network {
 pub fn Trainer.has_diverged(self) -> Bool {
   claim result == any weight in @network.weights { not weight.is_finite() }
 
-  batch.find_not_finite(@network.weights) is not none
+  numbers.find_not_finite(@network.weights) is not none
 }
 
 // Whether the last 100 steps all ran at the floor and were all skipped. An applied step ends that,
