@@ -5,7 +5,8 @@ import system { FakeDisk }
 import tasks
 import ./optimizer { Moments, Optimizer }
 import ./samples {
-  big_batch, line_trainer, lowered_line, point, small_batch, trained_line, usual_trainer,
+  big_batch, line_trainer, lowered_line, opened_trainer, point, small_batch, trained_line,
+  usual_trainer,
 }
 import ./scaler { Scaling }
 
@@ -15,10 +16,6 @@ with Fs, Disk, FileInfo, FileControl = FakeDisk.new()
 fn save_and_read(trainer: Trainer, name: Str = "run") -> List<u8> {
   save(trainer, grants.fake_folder(), name)
   copy Fs.files[name]
-}
-
-fn opened_trainer(name: Str = "run") -> Trainer {
-  open_trainer(grants.fake_folder().readable, name)
 }
 
 fn opened_network(name: Str = "run") -> Network {

@@ -4,8 +4,8 @@ import system { FakeDisk }
 import tasks
 import ./layer { Layer, Shape }
 import ./samples {
-  Unreadable, big_batch, empty_batch, line, line_trainer, lowered_line, point, small_batch,
-  trained_line, usual_optimizer, usual_scaling, usual_trainer,
+  Unreadable, big_batch, empty_batch, line, line_trainer, lowered_line, opened_trainer, point,
+  small_batch, trained_line, usual_optimizer, usual_scaling, usual_trainer,
 }
 
 with Fs, Disk, FileInfo, FileControl = FakeDisk.new()
@@ -43,10 +43,6 @@ fn Plan.run_noting<E>(self, edit asked: List<Int>, source: fn(Int) -> Batch? fai
     asked.push(number)
     source(number)
   })
-}
-
-fn opened_trainer() -> Trainer {
-  checkpoint.open_trainer(grants.fake_folder().readable, "run")
 }
 
 // Leaves a checkpoint of two small batches by plain SGD, and returns that run's plan.
@@ -568,11 +564,11 @@ fn Job.checkpoints(self) -> List<Trainer> {
   var held = List<Trainer>()
   _ = Plan { ..usual(), interval: @interval }.run(number => {
     if number == min(@waits_at, @count) { _ = tasks.sleep(2s) }
-    held.push(as_cleanup(opened_trainer))
+    held.push(as_cleanup(() => opened_trainer()))
     if number < @count { small_batch() } else { @ending.batch() }
   }) catch _ {}
 
-  held + [as_cleanup(opened_trainer)]
+  held + [as_cleanup(() => opened_trainer())]
 }
 
 test "wherever it's interrupted, a run makes every save that it would have made" (job: Job) {

@@ -1,6 +1,8 @@
 // Networks, batches and trainers for tests to try.
+import grants
 import random
 import ./batch { Batch }
+import ./checkpoint
 import ./layer { Activation, Layer, Shape, Window }
 import ./network { Network }
 import ./optimizer { Optimizer }
@@ -142,6 +144,11 @@ pub fn lowered_line(skips: Int) -> Trainer {
   for _ in 0..skips { _ = trainer.step(big_batch()) }
   trainer.lower_floor(0.25)
   trainer
+}
+
+// The trainer of a checkpoint on the test's fake disk.
+pub fn opened_trainer(name: Str = "run") -> Trainer {
+  checkpoint.open_trainer(grants.fake_folder().readable, name)
 }
 
 // Two convolutions and a dense layer.
