@@ -5,11 +5,11 @@ import ./models { Model }
 
 fn time(model: Model) {
   network = Network(model.input, model.layers)
-  batches = model.batches(network)
-  var trainer = Trainer(network, Optimizer.adam(), Scaling(1024.0))
   steps = 100
+  source = model.source(network, steps)
+  var trainer = Trainer(network, Optimizer.adam(), Scaling(1024.0))
   start = Clock.monotonic()
-  trainer.train(n => if n < steps { batches[n % batches.size] } else { none })
+  trainer.train(n => source.batch(n))
   each_step = (Clock.monotonic() - start) / steps
 
   checksum = models.checksum(trainer.network)

@@ -1,4 +1,5 @@
-// Networks of the sizes that small speech and gesture models have.
+// Networks of the sizes that small speech and gesture models have. The programs in drivers/ use
+// them too.
 import loss_scaling { Batch, Layer, Network, Shape }
 import random
 
@@ -37,12 +38,21 @@ pub fn all() -> List<Model> {
   ]
 }
 
-pub fn Model.batches(self, network: Network) -> List<Batch> {
+// Goes round a few batches until it has given `count`.
+pub type Source { batches: List<Batch>, count: Int }
+
+pub fn Source.batch(self, number: Int) -> Batch? {
+  if number < @count { @batches[number % @batches.size] } else { none }
+}
+
+pub fn Model.source(self, network: Network, count: Int) -> Source {
   var rng = random.new(1)
-  List.filled_by(4, _ => Batch {
+  batches = List.filled_by(4, _ => Batch {
     inputs: List.filled_by(@batch_size * network.input_size(), _ => F32(rng.normal())),
     targets: :classes(List.filled_by(@batch_size, _ => rng.below(network.output_size()))),
   })
+
+  Source { batches, count }
 }
 
 // It shows whether a change to the code has changed any weight.

@@ -5,7 +5,7 @@ set -e
 
 work=$(mktemp -d)
 trap 'rm -rf "$work"' EXIT
-stet build bench/checkpoints.stet -o "$work/program"
+stet build drivers/checkpoints.stet -o "$work/program"
 cd "$work"
 
 # Prints the program's peak, in bytes.

@@ -5,7 +5,7 @@ set -e
 
 work=$(mktemp -d)
 trap 'rm -rf "$work"' EXIT
-stet build bench/convolutions.stet -o "$work/program"
+stet build drivers/convolutions.stet -o "$work/program"
 cd "$work"
 
 # Prints the least time and the least peak of five runs. With a large batch, either kind of network

@@ -5,7 +5,7 @@ set -e
 
 work=$(mktemp -d)
 trap 'rm -rf "$work"' EXIT
-stet build bench/stalls.stet -o "$work/program"
+stet build drivers/stalls.stet -o "$work/program"
 cd "$work"
 
 # Runs the program, checks what it prints, and sets `peak` in bytes and `took` in hundredths.

@@ -1,10 +1,10 @@
 #!/bin/sh
-# Runs bench/checkpoints.stet as real processes, which are moved between cores and killed.
+# Runs drivers/checkpoints.stet as real processes, which are moved between cores and killed.
 set -e
 
 work=$(mktemp -d)
 trap 'rm -rf "$work"' EXIT
-stet build bench/checkpoints.stet -o "$work/program"
+stet build drivers/checkpoints.stet -o "$work/program"
 cd "$work"
 
 # A run that's split between one core and four leaves the bytes of the unbroken one.

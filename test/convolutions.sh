@@ -5,7 +5,7 @@ set -e
 
 work=$(mktemp -d)
 trap 'rm -rf "$work"' EXIT
-stet build bench/convolutions.stet -o "$work/program"
+stet build drivers/convolutions.stet -o "$work/program"
 
 expect_checksum() {
   for cores in 1 4; do

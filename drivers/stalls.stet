@@ -1,4 +1,4 @@
-// Takes trainers through stalls, for scripts to time and measure.
+// Takes trainers through stalls, for slow/stalls.sh to time and measure.
 //
 //     stalls calm|rough     A large trainer, with no stall or led out of one as README.md shows.
 //     stalls step|train     300,000 batches that overflow, by steps or by training after each stall.

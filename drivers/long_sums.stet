@@ -1,6 +1,7 @@
-// Trains on batches that are too large for a Stet test.
+// Trains on batches that are too large for a Stet test. test/long_sums.sh runs it.
 import loss_scaling { Batch, Layer, Network, Optimizer, Scaling, Shape }
 import random
+import ../bench/models
 
 // Returns whether the weight and the bias both end within 0.2% of -0.6. Every term of a gradient is
 // the same, so an F32 sum keeps rounding the same way.
@@ -33,9 +34,7 @@ fn print_checksum() {
     Scaling(1024.0),
   )
 
-  var checksum: u32 = 0
-  for weight in run.network.weights { checksum = checksum *% 31 +% weight.bits() }
-  Console.print("{run.log.events.size} skipped, checksum {checksum.hex(8)}")
+  Console.print("{run.log.events.size} skipped, checksum {models.checksum(run.network)}")
 }
 
 fn main() -> u8 {

@@ -1,10 +1,11 @@
 // Trains a network with a long kernel or a long stride, or the one that it's compared with. It
 // prints the microseconds that its fastest step took, and the checksum of its weights.
+// test/convolutions.sh and slow/convolutions.sh run it.
 //
 //     convolutions NETWORK long|twin BATCH_SIZE STEPS
 import loss_scaling { Batch, Layer, Network, Optimizer, Scaling, Shape, Trainer, Window }
 import random
-import ./models
+import ../bench/models
 
 data BadArguments {}
 

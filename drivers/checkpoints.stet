@@ -1,10 +1,11 @@
-// Trains one of the benchmark's networks with checkpoints, or opens one, for scripts to watch.
+// Trains one of the benchmark's networks with checkpoints, or opens one. test/checkpoints.sh and
+// slow/checkpoint_memory.sh run it.
 //
 //     checkpoints train MODEL adam|sgd BATCHES [FOLDER NAME INTERVAL]
 //     checkpoints open FOLDER NAME
 import grants
 import loss_scaling { Network, Optimizer, Run, Scaling }
-import ./models
+import ../bench/models
 
 data BadArguments {}
 
@@ -17,17 +18,14 @@ fn train(args: [Setting]) -> Run {
   optimizer = if method == "adam" { Optimizer.adam() } else { Optimizer.sgd(0.01) }
   scaling = Scaling(1_048_576.0, growth_interval: 3)
   network = Network(model.input, model.layers)
-  batches = model.batches(network)
+  source = model.source(network, batch_count)
 
-  [_, _, _, folder, name, interval] = args else return loss_scaling.train(network, n => {
-    if n < batch_count { batches[n % batches.size] } else { none }
-  }, optimizer, scaling)
+  [_, _, _, folder, name, interval] =
+    args else return loss_scaling.train(network, n => source.batch(n), optimizer, scaling)
 
   loss_scaling.train_with_checkpoints(
     network,
-    n => {
-      if n < batch_count { batches[n % batches.size] } else { none }
-    },
+    n => source.batch(n),
     optimizer,
     scaling,
     grants.writable("{folder}"),
