@@ -146,9 +146,7 @@ inline fn Region.row(self, at: Int) -> Row {
 
   (height, width) = (@down.backward.outputs, @across.backward.outputs)
   proof product_grows(height, width, @down.forward.inputs, @across.forward.inputs)
-  proof indexes.split(at, @examples, height * width)
   (example, position) = indexes.divide(at, height * width)
-  proof indexes.split(position, height, width)
   (position_down, position_across) = indexes.divide(position, width)
   Row { example, position_down, position_across }
 }

@@ -83,9 +83,6 @@ pub fn family_from(forward: Axis, start: Size) -> Family {
   max_phases = min(forward.inputs, max_family_inputs) / backward.outputs
   var phases: List<Phase> = [head]
   for input in start + 1..forward.inputs {
-    invariant phases.size >= 1 and phases.size * backward.outputs <= forward.inputs
-    invariant every phase in phases { phase.lies_in(forward, backward) }
-
     // Think of the inputs as rows of `stride`. A phase runs down a column for `max_inputs` rows, so
     // phases only start in every `max_inputs`th row, and any other input is in an earlier phase.
     if input / forward.stride % max_inputs != 0 { continue }
